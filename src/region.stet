@@ -1,0 +1,133 @@
+// Convex regions of the page, in exact arithmetic. A region is kept as the lines that bound it and
+// not as its corners, so cutting it any number of times rounds nothing.
+
+part proofs/region
+
+// Lengths here are in ten-thousandths of a point. This is the point (x / scale, y / scale), so a
+// claim about every Point also covers those between the units.
+pub spec data Point { x: Int, y: Int, scale: Int } where scale > 0
+
+pub type Component = Int where -1_000_000_000 <= it <= 1_000_000_000
+pub type Offset = Int where -4_000_000_000_000_000_000 <= it <= 4_000_000_000_000_000_000
+
+// One side of a line: the points where a * x + b * y + offset isn't negative.
+pub data Side { a: Component, b: Component, offset: Offset } where a != 0 or b != 0
+
+// Positive on the inside, and zero on the line.
+pub spec fn Side.depth(self, point: Point) -> Int {
+  @a * point.x + @b * point.y + @offset * point.scale
+}
+
+// A point on a line belongs to just one of its two sides, so that a cut loses no point.
+pub spec fn Side.owns(self, point: Point) -> Bool {
+  @depth(point) > 0 or (@depth(point) == 0 and (@a > 0 or (@a == 0 and @b > 0)))
+}
+
+pub fn Side.opposite(self) -> Side {
+  claim every point: Point { result.owns(point) != @owns(point) }
+
+  Side { a: -@a, b: -@b, offset: -@offset }
+}
+
+// Positive if the second side faces less than half a turn clockwise from the first.
+pub fn turn(first: Side, second: Side) -> Int { first.a * second.b - first.b * second.a }
+
+// Where one side of a region meets the next.
+pub data Corner { first: Side, second: Side }
+
+// The corner's depth in `side`, multiplied by the turn at the corner.
+pub fn Corner.scaled_depth(self, side: Side) -> i128 {
+  i128(turn(@second, side)) * @first.offset
+    + i128(turn(side, @first)) * @second.offset
+    + i128(turn(@first, @second)) * side.offset
+}
+
+// True if nothing within the corner's two sides is deeper in `side` than the corner itself.
+pub fn Corner.is_deepest_in(self, side: Side) -> Bool {
+  turn(@first, @second) > 0 and turn(@second, side) >= 0 and turn(side, @first) >= 0
+}
+
+// True if no area within the corner's two sides is also in `side`.
+fn Corner.excludes(self, side: Side) -> Bool {
+  claim if result {
+    every point: Point {
+      not (@first.owns(point) and @second.owns(point) and side.owns(point))
+    }
+  }
+
+  is_excluded = @is_deepest_in(side) and @scaled_depth(side) <= 0
+  prove every point: Point {
+    if is_excluded {
+      not (@first.owns(point) and @second.owns(point) and side.owns(point))
+    }
+  } by {
+    none_owns_all(self, side, point)
+  }
+
+  is_excluded
+}
+
+// For measuring only. Nothing is decided from a float.
+pub fn Corner.position(self) -> (F64, F64) {
+  x = i128(@first.b) * @second.offset - i128(@second.b) * @first.offset
+  y = i128(@second.a) * @first.offset - i128(@first.a) * @second.offset
+  scale = F64(turn(@first, @second))
+  (F64(x) / scale, F64(y) / scale)
+}
+
+// A convex polygon that has some area. Its sides are in clockwise order.
+pub data Region { sides: List<Side> }
+
+pub spec fn Region.owns(self, point: Point) -> Bool {
+  every side in @sides { side.owns(point) }
+}
+
+// The corner at the end of a side.
+pub fn Region.corner(self, index: Size) -> Corner {
+  require index < @sides.size
+
+  Corner {
+    first: @sides[index],
+    second: @sides[if index + 1 < @sides.size { index + 1 } else { 0 }],
+  }
+}
+
+// The part of the region that's in `cut`, or none if that has no area.
+pub fn Region.within(self, cut: Side) -> Region? {
+  claim every point: Point {
+    if @owns(point) and cut.owns(point) { result is some(part) and part.owns(point) }
+  }
+
+  var sides = List<Side>()
+  for index, side in @sides {
+    invariant every kept in sides { kept == cut or @sides.has(kept) }
+
+    end = @corner(index)
+    if end.excludes(cut) { return none }
+
+    start = @corner(if index > 0 { index - 1 } else { @sides.size - 1 })
+    starts_inside = start.scaled_depth(cut) > 0
+    ends_inside = end.scaled_depth(cut) > 0
+    if starts_inside or ends_inside { sides.push(side) }
+    if starts_inside and not ends_inside { sides.push(cut) }
+  }
+
+  Region { sides }
+}
+
+pub fn Region.positions(self) -> List<(F64, F64)> {
+  List.filled_by(@sides.size, index => @corner(index).position())
+}
+
+pub fn Region.area(self) -> F64 {
+  corners = @positions()
+  (x, y) = corners[0]
+  var doubled = 0.0
+  for index in 2..corners.size {
+    (from_x, from_y) = corners[index - 1]
+    (to_x, to_y) = corners[index]
+    doubled += (from_x - x) * (to_y - y) - (to_x - x) * (from_y - y)
+  }
+
+  doubled / 2.0
+}
