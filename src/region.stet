@@ -82,6 +82,11 @@ pub spec fn Region.owns(self, point: Point) -> Bool {
   every side in @sides { side.owns(point) }
 }
 
+// The point is in the region or on its edge.
+pub spec fn Region.has(self, point: Point) -> Bool {
+  every side in @sides { side.depth(point) >= 0 }
+}
+
 // The corner at the end of a side.
 pub fn Region.corner(self, index: Size) -> Corner {
   require index < @sides.size
@@ -113,6 +118,64 @@ pub fn Region.within(self, cut: Side) -> Region? {
   }
 
   Region { sides }
+}
+
+fn Region.deepest_corner(self, side: Side) -> Corner {
+  claim result.is_deepest_in(side)
+  claim every point: Point {
+    if @has(point) {
+      turn(result.first, result.second) * side.depth(point)
+        <= result.scaled_depth(side) * point.scale
+    }
+  }
+
+  for index in 0..@sides.size {
+    corner = @corner(index)
+    if corner.is_deepest_in(side) {
+      prove every point: Point {
+        if @has(point) {
+          turn(corner.first, corner.second) * side.depth(point)
+            <= corner.scaled_depth(side) * point.scale
+        }
+      } by {
+        none_is_deeper(corner, side, point)
+      }
+
+      return corner
+    }
+  }
+
+  panic("a polygon has a farthest corner in every direction")
+}
+
+// True if even the region's edge is outside `side`.
+pub fn Region.is_clear_of(self, side: Side) -> Bool {
+  claim every point: Point {
+    if result and @has(point) { side.depth(point) < 0 }
+  }
+
+  @deepest_corner(side).scaled_depth(side) < 0
+}
+
+// A whole number just above the most that a * x + b * y comes to in the region.
+pub fn Region.reach(self, a: Component, b: Component) -> Int {
+  require a != 0 or b != 0
+  claim every point: Point {
+    if @has(point) { a * point.x + b * point.y <= result * point.scale }
+  }
+
+  side = Side { a, b, offset: 0 }
+  corner = @deepest_corner(side)
+  scale = turn(corner.first, corner.second)
+  scaled = corner.scaled_depth(side)
+  limit = Int(scaled.floor_div(scale)) + 1
+  prove every point: Point {
+    if @has(point) { side.depth(point) <= limit * point.scale }
+  } by {
+    divide_both_sides(scale, side.depth(point), scaled, limit, point.scale)
+  }
+
+  limit
 }
 
 pub fn Region.positions(self) -> List<(F64, F64)> {

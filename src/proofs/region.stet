@@ -45,3 +45,21 @@ proof fn none_owns_all(corner: Corner, side: Side, point: Point) {
     prove corner.scaled_depth(side) * point.scale <= 0
   }
 }
+
+proof fn none_is_deeper(corner: Corner, side: Side, point: Point) {
+  require corner.is_deepest_in(side)
+  require corner.first.depth(point) >= 0, corner.second.depth(point) >= 0
+  claim turn(corner.first, corner.second) * side.depth(point)
+    <= corner.scaled_depth(side) * point.scale
+
+  depths_add_up(corner, side, point)
+  mul_nonnegative(turn(corner.second, side), corner.first.depth(point))
+  mul_nonnegative(turn(side, corner.first), corner.second.depth(point))
+}
+
+proof fn divide_both_sides(divisor: Int, depth: Int, scaled: Int, limit: Int, scale: Int) {
+  require divisor > 0, scale > 0, divisor * depth <= scaled * scale, scaled <= limit * divisor
+  claim depth <= limit * scale
+
+  mul_monotonic(scaled, limit * divisor, scale)
+}

@@ -1,0 +1,143 @@
+// Rectangles as they lie on the page, at any angle.
+import ./page { Angle, Degrees, Frame, Rect }
+import ./region { Component, Point, Region, Side }
+
+// The length of a Direction.
+const one = 1_000_000_000
+
+data Direction { cos: Component, sin: Component } where cos != 0 or sin != 0
+
+fn component(value: F64) -> Component {
+  (value * F64(one)).round().to_int(-one, one) else panic("a sine or a cosine is from -1 to 1")
+}
+
+// This is the only place where the geometry rounds. Whole quarter turns are taken out first, so
+// that they're exact, and two frames that are a quarter turn apart have parallel edges.
+fn direction(angle: Angle) -> Direction {
+  quarter = Degrees(90).units
+  radians = F64(Degrees.units(angle.units.floor_mod(quarter))).to_radians()
+  cos = component(radians.cos())
+  sin = component(radians.sin())
+  match angle.units.floor_div(quarter).floor_mod(4) {
+    0 => Direction { cos, sin }
+    1 => Direction { cos: -sin, sin: cos }
+    2 => Direction { cos: -cos, sin: -sin }
+    else => Direction { cos: sin, sin: -cos }
+  }
+}
+
+// A point's x in a frame, multiplied by `one` and by the point's scale.
+spec fn across(frame: Frame, point: Point) -> Int {
+  direction(frame.angle).cos * (point.x - frame.x.units * point.scale)
+    + direction(frame.angle).sin * (point.y - frame.y.units * point.scale)
+}
+
+// The same for its y.
+spec fn down(frame: Frame, point: Point) -> Int {
+  direction(frame.angle).cos * (point.y - frame.y.units * point.scale)
+    - direction(frame.angle).sin * (point.x - frame.x.units * point.scale)
+}
+
+// The point is in the box or on its edge.
+pub spec fn is_on(frame: Frame, box: Rect, point: Point) -> Bool {
+  box.left.units * one * point.scale <= across(frame, point) <= box.right.units * one * point.scale
+    and box.top.units * one * point.scale
+      <= down(frame, point)
+      <= box.bottom.units * one * point.scale
+}
+
+// The point is in the box, and not on its edge.
+pub spec fn is_inside(frame: Frame, box: Rect, point: Point) -> Bool {
+  box.left.units * one * point.scale < across(frame, point) < box.right.units * one * point.scale
+    and box.top.units * one * point.scale
+      < down(frame, point)
+      < box.bottom.units * one * point.scale
+}
+
+fn outline(frame: Frame, box: Rect) -> Region {
+  claim every point: Point { is_on(frame, box, point) == result.has(point) }
+  claim every point: Point {
+    if is_inside(frame, box, point) { result.owns(point) }
+  }
+
+  Direction { cos, sin } = direction(frame.angle)
+  origin_across = cos * frame.x.units + sin * frame.y.units
+  origin_down = cos * frame.y.units - sin * frame.x.units
+  Region {
+    sides: [
+      Side { a: cos, b: sin, offset: -origin_across - box.left.units * one },
+      Side { a: -sin, b: cos, offset: -origin_down - box.top.units * one },
+      Side { a: -cos, b: -sin, offset: origin_across + box.right.units * one },
+      Side { a: sin, b: -cos, offset: origin_down + box.bottom.units * one },
+    ],
+  }
+}
+
+// An upright box around a shape, in whole units. Comparing these is far quicker than comparing
+// outlines, and rules out most pairs.
+data Bounds { left: Int, top: Int, right: Int, bottom: Int }
+
+spec fn Bounds.has(self, point: Point) -> Bool {
+  @left * point.scale <= point.x <= @right * point.scale
+    and @top * point.scale <= point.y <= @bottom * point.scale
+}
+
+pub type Shape {
+  pub readonly frame: Frame,
+  pub readonly box: Rect,
+  pub readonly outline: Region,
+  bounds: Bounds,
+}
+  claim every point: Point { is_on(@frame, @box, point) == @outline.has(point) }
+  claim every point: Point {
+    if is_inside(@frame, @box, point) { @outline.owns(point) }
+  }
+  claim every point: Point {
+    if @outline.has(point) { @bounds.has(point) }
+  }
+
+pub fn Shape.new(frame: Frame, box: Rect) -> Shape {
+  claim result.frame == frame and result.box == box
+
+  edge = outline(frame, box)
+  bounds = Bounds {
+    left: -edge.reach(-1, 0),
+    top: -edge.reach(0, -1),
+    right: edge.reach(1, 0),
+    bottom: edge.reach(0, 1),
+  }
+
+  Shape { frame, box, outline: edge, bounds }
+}
+
+// False if the shapes are plainly apart.
+pub fn Shape.is_near(self, other: Shape) -> Bool {
+  claim every point: Point {
+    if @outline.has(point) and other.outline.has(point) { result }
+  }
+
+  @bounds.left <= other.bounds.right
+    and other.bounds.left <= @bounds.right
+    and @bounds.top <= other.bounds.bottom
+    and other.bounds.top <= @bounds.bottom
+}
+
+// True if the shapes have any point in common, even if it's only on their edges.
+pub fn Shape.touches(self, other: Shape) -> Bool {
+  claim every point: Point {
+    if is_on(@frame, @box, point) and is_on(other.frame, other.box, point) { result }
+  }
+
+  @is_near(other)
+    and not other.outline.sides.any(side => @outline.is_clear_of(side))
+    and not @outline.sides.any(side => other.outline.is_clear_of(side))
+}
+
+// The area that the shapes share, if they share any.
+pub fn Shape.overlap(self, other: Shape) -> Region? {
+  if not @is_near(other) { return none }
+
+  var shared_part = @outline
+  for side in other.outline.sides { shared_part = try shared_part.within(side) }
+  shared_part
+}
