@@ -71,8 +71,13 @@ fn Corner.excludes(self, side: Side) -> Bool {
 pub fn Corner.position(self) -> (F64, F64) {
   x = i128(@first.b) * @second.offset - i128(@second.b) * @first.offset
   y = i128(@second.a) * @first.offset - i128(@first.a) * @second.offset
-  scale = F64(turn(@first, @second))
-  (F64(x) / scale, F64(y) / scale)
+  scale = turn(@first, @second)
+  (quotient(x, scale), quotient(y, scale))
+}
+
+// The whole part is divided first, so that a corner that's on a whole unit comes out exactly.
+fn quotient(dividend: i128, divisor: Int) -> F64 {
+  F64(dividend.floor_div(divisor)) + F64(dividend.floor_mod(divisor)) / F64(divisor)
 }
 
 // A convex polygon that has some area. Its sides are in clockwise order.

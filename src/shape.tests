@@ -1,8 +1,4 @@
-import ./page { Coordinate }
-
-fn rect(left: Coordinate, top: Coordinate, right: Coordinate, bottom: Coordinate) -> Rect {
-  Rect { left, top, right, bottom }
-}
+import ./samples { rect }
 
 fn upright(box: Rect) -> Shape { Shape(Frame {}, box) }
 
