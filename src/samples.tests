@@ -1,6 +1,17 @@
 // Short ways to build the parts of a page, for the other tests.
-import ./page { Coordinate, Rect }
+import ./page { Block, Character, Coordinate, Frame, Points, Rect }
 
 pub fn rect(left: Coordinate, top: Coordinate, right: Coordinate, bottom: Coordinate) -> Rect {
   Rect { left, top, right, bottom }
+}
+
+// One line of characters that are 6 wide and 10 high, starting at the frame's origin.
+pub fn line(text: Str, frame: Frame = Frame {}) -> Block {
+  var characters = List<Character>()
+  for index, c in text.char_list() {
+    left = Points(6 * index)
+    characters.push(Character { text: "{c}", box: rect(left, 0, left + 6, 10) })
+  }
+
+  Block { frame, characters }
 }

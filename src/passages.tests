@@ -1,0 +1,82 @@
+import ./page { Frame, Passage, Points }
+import ./samples { line }
+
+// Each part of `text` between bars is a block. Returns it with a # for each withheld character.
+fn marked_by(text: Str, withhold: List<Passage>) -> Text {
+  parts = text.split('|').list()
+  blocks = List.filled_by(parts.size, at => line(parts[at], Frame { y: Points(20 * at) }))
+  places = withheld_places(Page { blocks, blackouts: [], withhold })
+  var output = ""
+  for block, part in parts {
+    if block > 0 { output.add("|") }
+    for index, c in part.char_list() {
+      output.push_char(if places.has(Place { block, index }) { '#' } else { c })
+    }
+  }
+
+  output
+}
+
+fn marked(text: Str, passage: Text) -> Text { marked_by(text, [:text(passage)]) }
+
+test marked {
+  "To Ann Lee, hi", "Ann Lee"           => "To #######, hi"
+  "ANN and ann", "Ann"                  => "### and ###"
+  "Dear Ann |Lee.", "Ann Lee"           => "Dear ####|###."
+  "AnnLee", " Ann  Lee "                => "######"
+  "Ann\u{a0}L\u{ad}ee", "Ann Lee"       => "########"
+  "Mr John-|son", "Johnson"             => "Mr #####|###"
+  "-12 34 56-", "12-34-56"              => "-########-"
+  "500 or \u{2212}500", "-500"          => "500 or ####"
+  "O’Neil", "O'Neil"                    => "######"
+  "Jose\u{301}, Jos\u{e9}", "JOS\u{c9}" => "#####, ####"
+  "Gri\u{fb03}n", "griff"               => "####n"
+  "121212", "1212"                      => "######"
+  "asleep", "Lee"                       => "as###p"
+}
+
+fn span(block: Int, first: Int, last: Int) -> Passage { :span(Span { block, first, last }) }
+
+test "a span names just those characters" {
+  expect marked_by("Lee|Lee Lee", [span(2, 5, 7), span(1, 1, 1), span(2, 6, 6)]) == "#ee|Lee ###"
+}
+
+test "a passage that names nothing is refused" {
+  expect marked_by("Ann", [:text("Ann"), :text("Anne")]) fails BadPassage {
+    index: 1,
+    problem: :not_found,
+  }
+
+  expect marked("Ann", each("", " \n")) fails BadPassage { index: 0, problem: :blank }
+  bad = each(
+    span(0, 1, 1),
+    span(2, 1, 1),
+    span(1, 0, 1),
+    span(1, 1, 4),
+    span(1, 2, 1),
+    span(Int.min_value(), 1, 1),
+  )
+  expect marked_by("Ann", [bad]) fails BadPassage { index: 0, problem: :bad_span }
+}
+
+type Letter = a | b
+type Word = List<Letter> where 1 <= it.size <= 3
+type Letters = List<Letter> where it.size <= 30
+
+test "a character is withheld just when it's in some occurrence" (letters: Letters, word: Word) {
+  text = letters.map(letter => letter.name).join("")
+  wanted = word.map(letter => letter.name).join("")
+  if not text.contains(wanted) {
+    expect marked(text, wanted) fails BadPassage { problem: :not_found, .. }
+    return
+  }
+
+  var expected = copy text.bytes
+  for start in 0..text.size {
+    if text[start..].starts_with(wanted) {
+      for at in start..start + wanted.size { expected[at] = '#' }
+    }
+  }
+
+  expect marked(text, wanted).bytes == expected
+}
