@@ -1,21 +1,44 @@
-// blackboxes PAGE
+// blackboxes PAGE --cleaned FILE
 import cli
 import io
 import system
+import ./masked
 import ./page
+import ./passages
 
 // Checks that a page's blackouts hide what should be withheld.
-data Options { page: cli.File }
+data Options {
+  page: cli.File,
+  cleaned: cli.File,  // where to write the page without its withheld characters
+}
 
-Options is cli.Cli { page as "PAGE" }
+Options is cli.Cli { page as "PAGE", cleaned as "--cleaned FILE" }
 
 // Each case holds the message for the user.
 type Failure = refused(Text) | write_failed(Text)
 
-fn run(options: Options) {
-  source = io.read(options.page.path()) catch e { fail Failure.refused("{e}") }
+// The original text and the passages go no further than this function.
+fn read_masked(path: Path) -> masked.Masked {
+  source = io.read(path) catch e { fail Failure.refused("{e}") }
   original = page.read(source) catch e { fail Failure.refused("bad page: {e.message}") }
-  io.write_stdout("{original.blackouts.size.with_noun("blackout", "blackouts")}\n") catch e {
+  withheld = passages.withheld_places(original) catch e {
+    fail Failure.refused("bad page: withhold[{e.index}]: {e.problem.message}")
+  }
+
+  masked.mask(original, withheld)
+}
+
+fn run(options: Options) {
+  safe = read_masked(options.page.path())
+  is_same = io.is_same_file(options.page.path(), options.cleaned.path()) catch e {
+    fail Failure.write_failed("{e}")
+  }
+
+  if is_same {
+    fail Failure.refused("--cleaned would overwrite the original page")
+  }
+
+  io.save(options.cleaned.path(), safe.cleaned().encode()) catch e {
     fail Failure.write_failed("{e}")
   }
 }

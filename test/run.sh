@@ -19,9 +19,14 @@ expect_text() {
 }
 
 echo '{"blocks": [], "blackouts": [], "withhold": []}' > empty.json
-expect_exit 0 "$PROGRAM" empty.json
+expect_exit 0 "$PROGRAM" empty.json --cleaned clean.json
+expect_text clean.json blocks
 
-expect_exit 2 "$PROGRAM" missing
+ln -s empty.json link.json
+expect_exit 2 "$PROGRAM" empty.json --cleaned link.json
+expect_text err overwrite
+
+expect_exit 2 "$PROGRAM" missing --cleaned clean.json
 expect_text err 'no such file or folder'
 
 expect_exit 0 "$PROGRAM" --help
