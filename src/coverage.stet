@@ -1,13 +1,13 @@
 // Works out how much of a character the blackouts leave showing.
-import ./page { Blackout }
+import ./page { Blackout, Opacity }
 import ./region { Point, Region }
 import ./shape { Shape, is_inside, is_on }
 
 // A blackout as it lies on the page.
-pub data Patch { shape: Shape, is_opaque: Bool }
+pub data Patch { shape: Shape, opacity: Opacity }
 
 pub fn Patch.new(blackout: Blackout) -> Patch {
-  Patch { shape: Shape(blackout.frame, blackout.box), is_opaque: blackout.opacity == 1 }
+  Patch { shape: Shape(blackout.frame, blackout.box), opacity: blackout.opacity }
 }
 
 pub type Cover =
@@ -72,7 +72,7 @@ fn cut_out(edit pieces: List<Region>, shape: Shape) -> Bool {
 
 pub spec fn is_hidden(point: Point, patches: [Patch]) -> Bool {
   any patch in patches {
-    patch.is_opaque and is_on(patch.shape.frame, patch.shape.box, point)
+    patch.opacity == 1 and is_on(patch.shape.frame, patch.shape.box, point)
   }
 }
 
@@ -103,9 +103,9 @@ pub fn cover_of(character: Shape, patches: [Patch]) -> Cover {
     }
 
     if not patch.shape.is_near(character) { continue }
-    if patch.is_opaque {
+    if patch.opacity == 1 {
       if cut_out(edit showing, patch.shape) { is_cut = true }
-    } else if patch.shape.overlap(character) is not none {
+    } else if patch.opacity > 0 and patch.shape.overlap(character) is not none {
       is_tinted = true
     }
   }

@@ -36,7 +36,8 @@ test "drawing over the same half twice doesn't cover the whole" {
 }
 
 test "a blackout that isn't opaque hides nothing, however many there are" {
-  expect cover_in(Frame {}, [letter; 3], each(Opacity(0), 0.5, 0.9999)) is :see_through
+  expect cover_in(Frame {}, [letter; 3], each(Opacity(0.0001), 0.5, 0.9999)) is :see_through
+  expect cover_in(Frame {}, [letter], 0) is :bare
 }
 
 test "a blackout that only meets the edge leaves a character bare" {

@@ -1,5 +1,6 @@
 // Short ways to build the parts of a page, for the other tests.
-import ./page { Block, Character, Coordinate, Frame, Points, Rect }
+import ./masked { Cell, Masked, MaskedBlock }
+import ./page { Blackout, Block, Character, Coordinate, Frame, Points, Rect }
 
 pub fn rect(left: Coordinate, top: Coordinate, right: Coordinate, bottom: Coordinate) -> Rect {
   Rect { left, top, right, bottom }
@@ -14,4 +15,18 @@ pub fn line(text: Str, frame: Frame = Frame {}) -> Block {
   }
 
   Block { frame, characters }
+}
+
+// A page on which each # is withheld.
+pub fn masked_page(blocks: [Block], blackouts: [Blackout] = []) -> Masked {
+  Masked {
+    blocks: blocks.map(block => MaskedBlock {
+      frame: block.frame,
+      cells: block.characters.map(c => Cell {
+        text: if c.text == "#" { none } else { c.text },
+        box: c.box,
+      }),
+    }),
+    blackouts: copy blackouts,
+  }
 }
