@@ -5,6 +5,8 @@ import system
 import ./masked
 import ./page
 import ./passages
+import ./report
+import ./survey { survey }
 
 // Checks that a page's blackouts hide what should be withheld.
 data Options {
@@ -28,7 +30,8 @@ fn read_masked(path: Path) -> masked.Masked {
   masked.mask(original, withheld)
 }
 
-fn run(options: Options) {
+// Returns true if the blackouts pass.
+fn run(options: Options) -> Bool {
   safe = read_masked(options.page.path())
   is_same = io.is_same_file(options.page.path(), options.cleaned.path()) catch e {
     fail Failure.write_failed("{e}")
@@ -38,9 +41,16 @@ fn run(options: Options) {
     fail Failure.refused("--cleaned would overwrite the original page")
   }
 
+  findings = survey(safe)
   io.save(options.cleaned.path(), safe.cleaned().encode()) catch e {
     fail Failure.write_failed("{e}")
   }
+
+  io.write_stdout(report.write(findings)) catch e {
+    fail Failure.write_failed("the report is incomplete: {e}")
+  }
+
+  report.passes(findings)
 }
 
 fn complain(exit_code: u8, message: Str) -> u8 {
@@ -49,12 +59,12 @@ fn complain(exit_code: u8, message: Str) -> u8 {
 
 fn main() -> u8 {
   options = cli.read<Options>("blackboxes") catch e { return cli.report(e) }
-  run(options) catch failure {
+  passes = run(options) catch failure {
     return match failure {
       :refused(message) => complain(2, message)
       :write_failed(message) => complain(3, message)
     }
   }
 
-  0
+  if passes { 0 } else { 1 }
 }

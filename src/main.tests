@@ -1,6 +1,6 @@
 // These tests run the real main on a simulated machine.
-import server/scenarios { CommandResult, check_all_or_nothing, read_file, run_command }
-import ./page { Blackout, Page }
+import server/scenarios { CommandResult, check_all_or_nothing, read_file, run_command, write_file }
+import ./page { Blackout, Page, Passage, Rect, Span }
 import ./samples { line, rect }
 
 const command = "page.json --cleaned clean.json"
@@ -31,6 +31,37 @@ test "the cleaned page has everything but the withheld characters" with scenario
     expect run_command(command).exit_code == 0
     expect cleaned_page().blocks == [line("To ")]
     expect cleaned_page().blackouts == letter().blackouts and cleaned_page().withhold.is_empty()
+  })
+}
+
+test "a page whose blackouts fall short is still cleaned, and ends the run with 1" with scenarios {
+  with_page(Page { ..letter(), blackouts: [] }.encode(), () => {
+    outcome = run_command(command)
+    expect outcome.exit_code == 1 and outcome.stdout.starts_with("FAIL\n")
+    expect cleaned_page().blocks == [line("To ")]
+  })
+}
+
+// Returns all that a run puts out about a page whose fourth to sixth characters are withheld.
+fn output_for(secret: Str, passage: Passage, box: Rect) -> (CommandResult, Text?) {
+  write_file(
+    "page.json",
+    Page {
+      blocks: [line("To {secret}.")],
+      blackouts: [Blackout { box }],
+      withhold: [passage],
+    }.encode(),
+  )
+  (run_command(command), read_file("clean.json"))
+}
+
+test "the output is the same whatever the secret is" with scenarios {
+  box = each(rect(0, 0, 50, 10), rect(15, 1, 39, 9), rect(20, 0, 26, 10), rect(90, 0, 99, 10))
+  with_page("", () => {
+    output = output_for("Ann", :text("Ann"), box)
+    expect output.0.stdout.contains("Withheld characters: 3") and output.1 is not none
+    expect output == output_for("4 é", :text("4É"), box)
+    expect output == output_for("Bob", :span(Span { block: 1, first: 4, last: 6 }), box)
   })
 }
 

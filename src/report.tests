@@ -1,0 +1,58 @@
+import ./page { Blackout, Block, Frame, Rect }
+import ./samples { line, masked_page, rect }
+import ./survey { survey }
+
+fn report_on(block: Block, boxes: [Rect]) -> Text {
+  write(survey(masked_page([block], boxes.map(box => Blackout { box }))))
+}
+
+test "each kind of finding has its own line" {
+  blocks = [line("To ####, hi"), line("## a ##", Frame { y: 20 })]
+  blackouts = [
+    Blackout { box: rect(12, 0, 31, 10) },
+    Blackout { box: rect(31.5, 0, 45, 10) },
+    Blackout { box: rect(54, 0, 66, 10) },
+    Blackout { box: rect(0, 20, 24, 30), opacity: 0.8 },
+  ]
+  expect write(survey(masked_page(blocks, blackouts))) == """
+    FAIL
+    Withheld characters: 8 (3 covered, 5 exposed)
+    Innocent characters obscured: 4
+
+    Withheld but exposed (removed from the cleaned page):
+      block 1, character 6: 8.3% shows, within x 31 to 31.5, y 0 to 10
+      block 2, characters 1-2: all shows through a blackout that isn't opaque
+      block 2, characters 6-7: all shows, with no blackout
+
+    Covered but still present underneath (removed from the cleaned page):
+      block 1, characters 4-5
+      block 1, character 7
+
+    Innocent but obscured (kept in the cleaned page):
+      block 1, character 8: "," is 50% hidden
+      block 1, characters 10-11: "hi" is hidden
+      block 2, character 4: "a" is under a blackout that isn't opaque
+
+    """
+}
+
+test "covering only spaces as well still passes" {
+  expect report_on(line("a # b"), [rect(6, 0, 24, 10)]).starts_with("PASS\n")
+  expect report_on(line("a # b"), [rect(6, 0, 24.0001, 10)]).starts_with("FAIL\n")
+}
+
+test "a sliver along a passage is one line, and isn't rounded to nothing" {
+  expect report_on(line("###"), [rect(0, 0.0001, 18, 10)])
+    .contains("characters 1-3: under 0.1% shows, within x 0 to 18, y 0 to 0.0001\n")
+  expect report_on(line("#"), [rect(0, 0, 0.0001, 10)]).contains("over 99.9% shows")
+}
+
+test "a sliver of turned text is located on the page" {
+  expect report_on(line("#", Frame { x: 100, y: 50, angle: 90 }), [rect(90, 50, 100, 55)])
+    .contains("16.7% shows, within x 90 to 100, y 55 to 56\n")
+}
+
+test "quoted text can't add lines or drive the terminal" {
+  expect report_on(line("a\n\u{1b}b"), [rect(0, 0, 24, 10)])
+    .contains("\"a\u{fffd}\u{fffd}b\" is hidden")
+}
