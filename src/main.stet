@@ -5,6 +5,7 @@ import system
 import ./masked
 import ./page
 import ./passages
+import ./proposals { propose }
 import ./report
 import ./survey { survey }
 
@@ -42,11 +43,11 @@ fn run(options: Options) -> Bool {
   }
 
   findings = survey(safe)
-  io.save(options.cleaned.path(), safe.cleaned().encode()) catch e {
-    fail Failure.write_failed("{e}")
-  }
+  proposals = propose(findings)
+  cleaned = safe.cleaned(proposals.map(proposal => proposal.written()))
+  io.save(options.cleaned.path(), cleaned.encode()) catch e { fail Failure.write_failed("{e}") }
 
-  io.write_stdout(report.write(findings)) catch e {
+  io.write_stdout(report.write(findings, proposals)) catch e {
     fail Failure.write_failed("the report is incomplete: {e}")
   }
 

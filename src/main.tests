@@ -1,6 +1,6 @@
 // These tests run the real main on a simulated machine.
 import server/scenarios { CommandResult, check_all_or_nothing, read_file, run_command, write_file }
-import ./page { Blackout, Page, Passage, Rect, Span }
+import ./page { Blackout, Frame, Page, Passage, Proposed, Rect, Span }
 import ./samples { line, rect }
 
 const command = "page.json --cleaned clean.json"
@@ -39,6 +39,14 @@ test "a page whose blackouts fall short is still cleaned, and ends the run with 
     outcome = run_command(command)
     expect outcome.exit_code == 1 and outcome.stdout.starts_with("FAIL\n")
     expect cleaned_page().blocks == [line("To ")]
+  })
+}
+
+test "a proposal is flagged in both the cleaned page and the report" with scenarios {
+  with_page(letter("An").encode(), () => {
+    expect run_command(command).stdout.contains(`FLAGGED: meets the edge of "n"`)
+    expect cleaned_page().proposed
+      == [Proposed { frame: Frame {}, box: rect(18, 0, 30, 10), touches_other_text: true }]
   })
 }
 

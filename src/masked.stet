@@ -1,6 +1,6 @@
 // A page with the withheld text taken out. All output is made from this and never from the
 // original, so the code that writes it has no withheld text to leak.
-import ./page { Blackout, Block, Character, Frame, Page, Rect }
+import ./page { Blackout, Block, Character, Frame, Page, Proposed, Rect }
 import ./passages { Place }
 
 // A withheld character keeps its box, which has to be checked, but has no text.
@@ -42,8 +42,10 @@ fn mask_block(content: Block, block: Size, withheld: Set<Place>) -> MaskedBlock 
 }
 
 // The page to release. A withheld character's box goes too, since its width hints at the letter.
-pub fn Masked.cleaned(self) -> Page {
-  claim result.withhold.is_empty() and result.blackouts == @blackouts
+pub fn Masked.cleaned(self, proposed: [Proposed]) -> Page {
+  claim result.withhold.is_empty()
+    and result.blackouts == @blackouts
+    and result.proposed == proposed
   claim result.blocks.size == @blocks.size
   claim every block, content in @blocks {
     result.blocks[block].frame == content.frame
@@ -51,7 +53,12 @@ pub fn Masked.cleaned(self) -> Page {
         == content.cells.filter(cell => cell.text is not none)
   }
 
-  Page { blocks: @blocks.map(clean_block), blackouts: @blackouts, withhold: [] }
+  Page {
+    blocks: @blocks.map(clean_block),
+    blackouts: @blackouts,
+    withhold: [],
+    proposed: copy proposed,
+  }
 }
 
 fn clean_block(content: MaskedBlock) -> Block {

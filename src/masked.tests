@@ -8,7 +8,7 @@ test "cleaning removes the withheld characters and the passages, and nothing els
     Character { text: "a", box: rect(0, 0, 6, 10) },
     Character { text: "b", box: rect(12, 0, 18, 10) },
   ]
-  expect mask(Page { blocks, blackouts, withhold: [:text("#")] }, withheld).cleaned() == Page {
+  expect mask(Page { blocks, blackouts, withhold: [:text("#")] }, withheld).cleaned([]) == Page {
     blocks: [Block { frame: Frame { angle: 30 }, characters: kept }, Block { characters: [] }],
     blackouts,
     withhold: [],

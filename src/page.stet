@@ -24,12 +24,20 @@ pub data Character { text: Text, box: Rect }
 pub data Block { frame: Frame = Frame {}, characters: List<Character> }
 pub data Blackout { frame: Frame = Frame {}, box: Rect, opacity: Opacity = 1 }
 
+// A cleaned page lists these for a person to consider. They aren't drawn, so they hide nothing.
+pub data Proposed { frame: Frame, box: Rect, touches_other_text: Bool }
+
 // Blocks and characters are counted from 1, and both ends are included.
 pub data Span { block: Int, first: Int, last: Int }
 pub type Passage = text(Text) | span(Span)
 
 // `withhold` has no default, so that a page can't be passed as clean because it was left out.
-pub data Page { blocks: List<Block>, blackouts: List<Blackout>, withhold: List<Passage> }
+pub data Page {
+  blocks: List<Block>,
+  blackouts: List<Blackout>,
+  withhold: List<Passage>,
+  proposed: List<Proposed> = [],
+}
 
 pub Page is Json
 

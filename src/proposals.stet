@@ -1,8 +1,9 @@
 // Proposes tidy rectangles to replace the hand-drawn ones: one for each run of withheld characters
 // on a line, turned as its block is.
-import ./page { Frame, Rect }
+import ./page { Frame, Proposed, Rect }
 import ./passages { Place }
-import ./shape { Shape }
+import ./region { Point }
+import ./shape { Shape, is_on }
 import ./survey { Finding }
 
 // A rectangle, and the first and last characters that it's for.
@@ -73,15 +74,80 @@ fn runs(block: [Finding]) -> List<Run> {
   found
 }
 
-pub fn propose(blocks: [List<Finding>]) -> List<Run> {
-  // Every withheld character is wholly inside some proposal.
+// The character is innocent text, and its box has a point in common with the rectangle.
+pub spec fn is_touched(finding: Finding, frame: Frame, box: Rect) -> Bool {
+  finding.is_innocent_text() and any point: Point {
+    is_on(frame, box, point) and is_on(finding.shape.frame, finding.shape.box, point)
+  }
+}
+
+// A character that a rectangle touches. If it isn't overlapped, only their edges meet.
+pub data Contact { place: Place, text: Text, is_overlapped: Bool }
+
+fn contacts(run: Run, blocks: [List<Finding>]) -> List<Contact> {
   claim every block in blocks {
     every finding in block {
-      if finding.text is none {
-        any run in result { run.hides(finding.shape) }
+      if is_touched(finding, run.frame, run.box) {
+        any contact in result { contact.place == finding.place }
       }
     }
   }
 
-  blocks.flat_map(block => runs(block))
+  shape = Shape(run.frame, run.box)
+  var found = List<Contact>()
+  for block in blocks {
+    for finding in block {
+      if shape.touches(finding.shape) and finding.is_innocent_text() {
+        text = finding.text else panic("innocent text isn't withheld")
+        is_overlapped = shape.overlap(finding.shape) is not none
+        found.push(Contact { place: finding.place, text, is_overlapped })
+      }
+    }
+  }
+
+  found
+}
+
+pub data Proposal { run: Run, contacts: List<Contact> }
+
+pub fn Proposal.is_flagged(self) -> Bool { not @contacts.is_empty() }
+
+// The form that the cleaned page has.
+pub fn Proposal.written(self) -> Proposed {
+  claim result.frame == @run.frame and result.box == @run.box
+  claim result.touches_other_text == (@contacts.size > 0)
+
+  Proposed { frame: @run.frame, box: @run.box, touches_other_text: @is_flagged() }
+}
+
+pub fn propose(blocks: [List<Finding>]) -> List<Proposal> {
+  // Every withheld character is wholly inside some proposal.
+  claim every block in blocks {
+    every finding in block {
+      if finding.text is none {
+        any proposal in result { proposal.run.hides(finding.shape) }
+      }
+    }
+  }
+
+  // A proposal lists all the innocent text that it touches, in any block.
+  claim every proposal in result {
+    every block in blocks {
+      every finding in block {
+        if is_touched(finding, proposal.run.frame, proposal.run.box) {
+          any contact in proposal.contacts { contact.place == finding.place }
+        }
+      }
+    }
+  }
+
+  all_runs = blocks.flat_map(block => runs(block))
+  var proposals = List<Proposal>()
+  for index, run in all_runs {
+    invariant proposals.size == index and every at, done in proposals { done.run == all_runs[at] }
+
+    proposals.push(Proposal { run, contacts: contacts(run, blocks) })
+  }
+
+  proposals
 }

@@ -1,11 +1,11 @@
 import ./coverage { Patch, cover_of }
 import ./masked { Masked }
-import ./page { Blackout, Block, Character }
+import ./page { Blackout, Block, Character, Points }
 import ./samples { line, masked_page, rect }
 import ./survey { survey }
 
 fn boxes_for(block: Block) -> List<Rect> {
-  propose(survey(masked_page([block]))).map(run => run.box)
+  propose(survey(masked_page([block]))).map(proposal => proposal.run.box)
 }
 
 fn withheld_at(boxes: [Rect]) -> Block {
@@ -34,10 +34,41 @@ test "ragged boxes on one line get one rectangle, whichever way the text runs" {
 
 test "drawing the proposals covers every withheld character of any page" (page: Masked) {
   findings = survey(page)
-  patches = propose(findings).map(run => Patch(Blackout { frame: run.frame, box: run.box }))
+  patches = propose(findings)
+    .map(proposal => Patch(Blackout { frame: proposal.run.frame, box: proposal.run.box }))
   for block in findings {
     for finding in block {
       if finding.is_withheld() { expect cover_of(finding.shape, patches) is :covered }
     }
   }
+}
+
+// The text that the first proposal touches, and whether it's overlapped.
+fn contacts_on(blocks: [Block]) -> List<(Text, Bool)> {
+  propose(survey(masked_page(blocks)))[0].contacts
+    .map(contact => (contact.text, contact.is_overlapped))
+}
+
+test "spaces and other withheld characters don't flag a proposal, but a comma at its edge does" {
+  expect contacts_on([line("a ## b"), line("######", Frame { y: 5 })]).is_empty()
+  expect contacts_on([line("a ##, b")]) == [(",", false)]
+}
+
+test "a watermark that crosses a passage flags it" {
+  expect contacts_on([line("##"), line("COPY", Frame { x: 9, y: -13, angle: 45 })])
+    == [("O", true), ("P", true)]
+}
+
+test "a glyph with no text flags a proposal" {
+  glyph = Block { characters: [Character { text: "", box: rect(1, 1, 2, 2) }] }
+  expect contacts_on([line("#"), glyph]) == [("", true)]
+}
+
+type Shift = Int where -12 <= it <= 12
+
+test "a proposal is flagged just when a neighbor reaches it" (x: Shift, y: Shift, frame: Frame) {
+  neighbor = Character { text: "a", box: rect(Points(x), Points(y), Points(x + 6), Points(y + 10)) }
+  proposals =
+    propose(survey(masked_page([Block { frame, characters: [neighbor] }, line("#", frame)])))
+  expect proposals[0].written().touches_other_text == (x.abs() <= 6 and y.abs() <= 10)
 }

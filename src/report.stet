@@ -1,7 +1,9 @@
 // Words the findings for the person who has to check the page.
 import printf
 import ./coverage { Cover }
-import ./page { Points }
+import ./page { Degrees, Points }
+import ./passages { Place }
+import ./proposals { Contact, Proposal, Run }
 import ./region { Region }
 import ./survey { Finding }
 
@@ -45,9 +47,7 @@ fn innocent_part(stretch: [Finding]) -> [Finding]? {
 }
 
 // Counts from 1, as a span does.
-fn position(stretch: [Finding]) -> Text {
-  first = stretch[0].place
-  last = stretch[stretch.size - 1].place
+fn range(first: Place, last: Place) -> Text {
   if first == last {
     return "block {first.block + 1}, character {first.index + 1}"
   }
@@ -55,10 +55,9 @@ fn position(stretch: [Finding]) -> Text {
   "block {first.block + 1}, characters {first.index + 1}-{last.index + 1}"
 }
 
-fn quote(stretch: [Finding]) -> Text {
-  text = stretch.filter_map(finding => finding.text).join("")
-  "\"{printf.replace_control_chars(text)}\""
-}
+fn position(stretch: [Finding]) -> Text { range(stretch[0].place, stretch[stretch.size - 1].place) }
+
+fn quote(texts: [Text]) -> Text { "\"{printf.replace_control_chars(texts.join(""))}\"" }
 
 // Rounding never makes a part look like none or all.
 fn percent(share: F64) -> Text {
@@ -81,9 +80,10 @@ fn share_showing(stretch: [Finding]) -> F64 {
     / stretch.sum(finding => finding.shape.outline.area())
 }
 
+fn number<D: Decimal>(value: D) -> Text { value.text().without_trailing_zeros() }
+
 fn points(units: F64) -> Text {
-  whole = units.to_int() else panic("a corner is somewhere near the page")
-  Points.units(whole).text().without_trailing_zeros()
+  number(Points.units(units.to_int() else panic("a corner is somewhere near the page")))
 }
 
 // Rounds outward, so that a blackout drawn to these numbers leaves nothing showing.
@@ -115,24 +115,62 @@ fn obscurity(stretch: [Finding]) -> Text? {
   }
 }
 
+// Joins touched characters that follow one another into words.
+fn words(contacts: [Contact]) -> List<List<Contact>> {
+  var found = List<List<Contact>>()
+  for index, contact in contacts {
+    if index > 0 and follows(contact, contacts[index - 1]) {
+      found[found.size - 1].push(contact)
+    } else {
+      found.push([contact])
+    }
+  }
+
+  found
+}
+
+fn follows(contact: Contact, previous: Contact) -> Bool {
+  contact.place.block == previous.place.block
+    and contact.place.index == previous.place.index + 1
+    and contact.is_overlapped == previous.is_overlapped
+}
+
+fn proposal_lines(proposal: Proposal) -> List<Text> {
+  Run { frame, box, first, last } = proposal.run
+  edges = [box.left, box.top, box.right, box.bottom].map(edge => number(Points(edge))).join(", ")
+  origin = "x {number(Points(frame.x))}, y {number(Points(frame.y))}"
+  var lines: List<Text> = [
+    "{range(first, last)}: box [{edges}] in frame {origin}, angle {number(Degrees(frame.angle))}",
+  ]
+  for word in words(proposal.contacts) {
+    how = if word[0].is_overlapped { "overlaps" } else { "meets the edge of" }
+    text = quote(word.map(contact => contact.text))
+    lines.push("  FLAGGED: {how} {text} at {range(word[0].place, word[word.size - 1].place)}")
+  }
+
+  lines
+}
+
 fn section(title: Str, lines: [Text]) -> Text {
   if lines.is_empty() { return "" }
   "\n{title}:\n" + lines.map(line => "  {line}\n").join("")
 }
 
-fn summary(blocks: [List<Finding>]) -> Text {
+fn summary(blocks: [List<Finding>], proposals: [Proposal]) -> Text {
   withheld = blocks.sum(block => block.count(finding => finding.is_withheld()))
   exposed = blocks.sum(block => block.count(is_exposed))
   obscured = blocks.sum(block => block.count(is_obscured))
+  flagged = proposals.count(proposal => proposal.is_flagged())
   """
     {if passes(blocks) { "PASS" } else { "FAIL" }}
     Withheld characters: {withheld} ({withheld - exposed} covered, {exposed} exposed)
     Innocent characters obscured: {obscured}
+    Proposed rectangles: {proposals.size} ({flagged} flagged)
 
     """
 }
 
-pub fn write(blocks: [List<Finding>]) -> Text {
+pub fn write(blocks: [List<Finding>], proposals: [Proposal]) -> Text {
   var exposed = List<Text>(), underneath = List<Text>(), obscured = List<Text>()
   for block in blocks {
     for stretch in stretches(block) {
@@ -142,13 +180,14 @@ pub fn write(blocks: [List<Finding>]) -> Text {
           none => underneath.push(position(stretch))
         }
       } else if innocent_part(stretch) is some(part) and obscurity(part) is some(how) {
-        obscured.push("{position(part)}: {quote(part)} {how}")
+        obscured.push("{position(part)}: {quote(part.filter_map(finding => finding.text))} {how}")
       }
     }
   }
 
-  summary(blocks)
+  summary(blocks, proposals)
     + section("Withheld but exposed (removed from the cleaned page)", exposed)
     + section("Covered but still present underneath (removed from the cleaned page)", underneath)
     + section("Innocent but obscured (kept in the cleaned page)", obscured)
+    + section("Proposed rectangles", proposals.flat_map(proposal_lines))
 }

@@ -1,9 +1,15 @@
 import ./page { Blackout, Block, Frame, Rect }
+import ./proposals { propose }
 import ./samples { line, masked_page, rect }
 import ./survey { survey }
 
+fn report_for(blocks: [Block], blackouts: [Blackout]) -> Text {
+  findings = survey(masked_page(blocks, blackouts))
+  write(findings, propose(findings))
+}
+
 fn report_on(block: Block, boxes: [Rect]) -> Text {
-  write(survey(masked_page([block], boxes.map(box => Blackout { box }))))
+  report_for([block], boxes.map(box => Blackout { box }))
 }
 
 test "each kind of finding has its own line" {
@@ -14,10 +20,11 @@ test "each kind of finding has its own line" {
     Blackout { box: rect(54, 0, 66, 10) },
     Blackout { box: rect(0, 20, 24, 30), opacity: 0.8 },
   ]
-  expect write(survey(masked_page(blocks, blackouts))) == """
+  expect report_for(blocks, blackouts) == """
     FAIL
     Withheld characters: 8 (3 covered, 5 exposed)
     Innocent characters obscured: 4
+    Proposed rectangles: 3 (1 flagged)
 
     Withheld but exposed (removed from the cleaned page):
       block 1, character 6: 8.3% shows, within x 31 to 31.5, y 0 to 10
@@ -32,6 +39,12 @@ test "each kind of finding has its own line" {
       block 1, character 8: "," is 50% hidden
       block 1, characters 10-11: "hi" is hidden
       block 2, character 4: "a" is under a blackout that isn't opaque
+
+    Proposed rectangles:
+      block 1, characters 4-7: box [18, 0, 42, 10] in frame x 0, y 0, angle 0
+        FLAGGED: meets the edge of "," at block 1, character 8
+      block 2, characters 1-2: box [0, 0, 12, 10] in frame x 0, y 20, angle 0
+      block 2, characters 6-7: box [30, 0, 42, 10] in frame x 0, y 20, angle 0
 
     """
 }
@@ -55,4 +68,14 @@ test "a sliver of turned text is located on the page" {
 test "quoted text can't add lines or drive the terminal" {
   expect report_on(line("a\n\u{1b}b"), [rect(0, 0, 24, 10)])
     .contains("\"a\u{fffd}\u{fffd}b\" is hidden")
+}
+
+test "a flag names each word that a proposal touches" {
+  expect report_for([line("#####"), line("ab cdef g", Frame { y: 9.5 })], []).ends_with("""
+      block 1, characters 1-5: box [0, 0, 30, 10] in frame x 0, y 0, angle 0
+        FLAGGED: overlaps "ab" at block 2, characters 1-2
+        FLAGGED: overlaps "cd" at block 2, characters 4-5
+        FLAGGED: meets the edge of "e" at block 2, character 6
+
+    """)
 }
