@@ -1,6 +1,5 @@
 // The page description: what it holds, and how it's read and written as JSON.
 import json { Json }
-import unicode
 
 // Numbers are exact decimals, so two blackouts that are written as meeting really do meet. Their
 // range keeps the geometry's products within 128 bits.
@@ -53,9 +52,6 @@ pub Rect is StandIn {
     if left < right and top < bottom { Rect { left, top, right, bottom } } else { none }
   }
 }
-
-// True for white space, and for the likes of a soft hyphen or a zero-width joiner.
-pub fn is_invisible(c: Char) -> Bool { c.is_space() or unicode.is_default_ignorable(c) }
 
 // Says where a description is wrong. It quotes no value from the input, since any may be private.
 pub data Malformed { message: Text }

@@ -1,4 +1,4 @@
-import ./page { Frame, Passage, Points }
+import ./page { Coordinate, Frame, Passage, Points }
 import ./samples { line }
 
 // Each part of `text` between bars is a block. Returns it with a # for each withheld character.
@@ -57,6 +57,24 @@ test "a passage that names nothing is refused" {
     span(Int.min_value(), 1, 1),
   )
   expect marked_by("Ann", [bad]) fails BadPassage { index: 0, problem: :bad_span }
+}
+
+// Whether withholding the first character of "11" also withholds a character that's printed at x.
+fn takes_along(text: Str, x: Coordinate) -> Bool {
+  page = Page {
+    blocks: [line("11"), line(text, Frame { x })],
+    blackouts: [],
+    withhold: [span(1, 1, 1)],
+  }
+
+  places = withheld_places(page)
+  not places.has(Place { block: 0, index: 1 }) and places.has(Place { block: 1, index: 0 })
+}
+
+test "a second printing of a withheld character in the same spot is withheld too" {
+  expect takes_along("1", each(Coordinate(0), 0.3, -2.9))
+  expect not takes_along("1", each(Coordinate(3), -6, 40))
+  expect not takes_along("7", 0)
 }
 
 type Letter = a | b
