@@ -9,6 +9,14 @@ import ./proposals { propose }
 import ./report
 import ./survey { survey }
 
+// Nothing is saved unless every passage was found, and never over the original.
+claim before io.save(path, _, _) {
+  passages.withheld_places returned _
+    and any read_masked(original) returned _ { io.is_same_file(original, path) returned false }
+}
+
+claim never uses files except [io.read, io.is_same_file, io.save]
+
 // Checks that a page's blackouts hide what should be withheld.
 data Options {
   page: cli.File,

@@ -99,6 +99,8 @@ data Readings { with_dashes: Reading, without_dashes: Reading }
 // Dashes are skipped like spaces, to find a name that's hyphenated at the end of a line, or a
 // number that's grouped another way. But a dash at either end, as in "-500", has to be removed too.
 fn text_places(readings: Readings, text: Str) -> Set<Place> {
+  claim if succeeds { not result.is_empty() }
+
   dashed = spelling(text, keeps_dashes: true)
   if dashed.is_empty() { fail Problem.blank }
 
@@ -141,6 +143,24 @@ fn overprints(page: Page, named: Set<Place>) -> List<Place> {
 }
 
 pub fn withheld_places(page: Page) -> Set<Place> {
+  // No passage is skipped, and all that each one names is withheld.
+  claim if succeeds { span_places never failed and text_places never failed }
+  claim if succeeds {
+    span_places.calls.size + text_places.calls.size == page.withhold.size
+  }
+
+  claim if succeeds {
+    every span_places returned found {
+      every place in found { result.has(place) }
+    }
+  }
+
+  claim if succeeds {
+    every text_places returned found {
+      every place in found { result.has(place) }
+    }
+  }
+
   readings = Readings {
     with_dashes: Reading(page, keeps_dashes: true),
     without_dashes: Reading(page, keeps_dashes: false),
@@ -148,6 +168,14 @@ pub fn withheld_places(page: Page) -> Set<Place> {
 
   var withheld = Set<Place>()
   for index, passage in page.withhold {
+    invariant every span_places returned found {
+      every place in found { withheld.has(place) }
+    }
+
+    invariant every text_places returned found {
+      every place in found { withheld.has(place) }
+    }
+
     found = match passage {
       :span(span) => span_places(page, span)
       :text(text) => text_places(readings, text)
