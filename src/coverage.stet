@@ -26,6 +26,9 @@ fn remainder(piece: Region, shape: Shape) -> List<Region>? {
     }
   }
 
+  // Most pieces are well away from the shape, and this finds that out without cutting them.
+  if shape.outline.sides.any(side => piece.is_clear_of(side)) { return none }
+
   var parts = List<Region>(), rest = piece
   for index, side in shape.outline.sides {
     invariant every point: Point {
