@@ -19,3 +19,23 @@
 5. Cleaning loses nothing else: every other character, and every blackout, stays as it was.
 6. If a passage can't be found, nothing is written, so a typing slip can't release a secret.
 7. The original page is never overwritten.
+
+## Other rules that a user would notice
+- Matching treats a ligature as its letters, curly quotes as straight ones, and all dashes alike.
+  Accents count. If a passage matches part of a character, the whole character is withheld.
+- Dashes aren't ignored in a passage that begins or ends with one, such as "-500".
+- The spaces and dashes inside a passage are withheld, and have to be covered like its letters.
+- If a withheld character is printed twice, the copy is withheld too. A copy has the same text, and
+  the two share more than half of each box.
+- White space isn't innocent text, so covering or touching it isn't reported. A character whose
+  text is empty is innocent text.
+- Innocent text counts as obscured under any blackout whose opacity is above 0.
+- The report measures neighboring characters that fared alike together, since the widths of single
+  withheld characters could spell them out. Its positions are those in the original page.
+- A proposed rectangle has no margin. It ends at innocent text, at the end of a line or a block, and
+  at a gap that's wider than the line is high.
+- A flagged proposal doesn't turn a PASS into a FAIL, which judges only the blackouts as drawn.
+- A block that loses all its characters stays in the cleaned page, so blocks keep their numbers.
+- An unknown field is refused, and `proposed` in the input is ignored. Error messages quote no
+  values, and count from 0, as in `withhold[0]`.
+- A run that's refused leaves any earlier cleaned file as it was.
