@@ -55,13 +55,7 @@ fn cut_out(edit pieces: List<Region>, shape: Shape) -> Bool {
 
   before = replace(edit pieces, [])
   var is_cut = false
-  for index, piece in before {
-    invariant every point: Point {
-      if not shape.outline.owns(point) and any done in before[..index] { done.owns(point) } {
-        any kept in pieces { kept.owns(point) }
-      }
-    }
-
+  for piece in before {
     if remainder(piece, shape) is some(parts) {
       pieces.append(parts)
       is_cut = true

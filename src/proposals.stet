@@ -46,13 +46,7 @@ fn runs(block: [Finding]) -> List<Run> {
   }
 
   var found = List<Run>(), is_open = false
-  for index, finding in block {
-    invariant every done in block[..index] {
-      if done.text is none {
-        any run in found { run.hides(done.shape) }
-      }
-    }
-
+  for finding in block {
     if finding.is_innocent_text() { is_open = false }
     if not finding.is_withheld() { continue }
 

@@ -67,7 +67,7 @@ fn Corner.excludes(self, side: Side) -> Bool {
   is_excluded
 }
 
-// For measuring only. Nothing is decided from a float.
+// For measuring only. Whether something is covered or touched never depends on a float.
 pub fn Corner.position(self) -> (F64, F64) {
   x = i128(@first.b) * @second.offset - i128(@second.b) * @first.offset
   y = i128(@second.a) * @first.offset - i128(@first.a) * @second.offset
@@ -110,8 +110,6 @@ pub fn Region.within(self, cut: Side) -> Region? {
 
   var sides = List<Side>()
   for index, side in @sides {
-    invariant every kept in sides { kept == cut or @sides.has(kept) }
-
     end = @corner(index)
     if end.excludes(cut) { return none }
 

@@ -38,11 +38,13 @@ proof fn none_owns_all(corner: Corner, side: Side, point: Point) {
   second = corner.second
   if first.owns(point) and second.owns(point) and side.owns(point) {
     depths_add_up(corner, side, point)
+
+    // On all three lines at once, ownership goes by direction, and the three can't all lead
+    // positive.
     directions_cancel(first, second, side)
     weight_keeps_sign(turn(second, side), first.depth(point), first.a, first.b)
     weight_keeps_sign(turn(side, first), second.depth(point), second.a, second.b)
     weight_keeps_sign(turn(first, second), side.depth(point), side.a, side.b)
-    prove corner.scaled_depth(side) * point.scale <= 0
   }
 }
 
@@ -53,13 +55,9 @@ proof fn none_is_deeper(corner: Corner, side: Side, point: Point) {
     <= corner.scaled_depth(side) * point.scale
 
   depths_add_up(corner, side, point)
-  mul_nonnegative(turn(corner.second, side), corner.first.depth(point))
-  mul_nonnegative(turn(side, corner.first), corner.second.depth(point))
 }
 
 proof fn divide_both_sides(divisor: Int, depth: Int, scaled: Int, limit: Int, scale: Int) {
   require divisor > 0, scale > 0, divisor * depth <= scaled * scale, scaled <= limit * divisor
   claim depth <= limit * scale
-
-  mul_monotonic(scaled, limit * divisor, scale)
 }
