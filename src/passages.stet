@@ -76,6 +76,9 @@ fn Reading.matches(self, wanted: [Char]) -> Set<Place> {
 }
 
 fn span_places(page: Page, span: Span) -> Set<Place> {
+  claim succeeds
+    == (1 <= span.block <= page.blocks.size
+      and 1 <= span.first <= span.last <= page.blocks[span.block - 1].characters.size)
   claim if succeeds {
     every place: Place {
       result.has(place)
