@@ -26,6 +26,10 @@ fn remainder(piece: Region, shape: Shape) -> List<Region>? {
     }
   }
 
+  claim every point: Point {
+    if piece.owns(point) and shape.outline.owns(point) { result is not none }
+  }
+
   // Most pieces are well away from the shape, and this finds that out without cutting them.
   if shape.outline.sides.any(side => piece.is_clear_of(side)) { return none }
 
@@ -36,6 +40,10 @@ fn remainder(piece: Region, shape: Shape) -> List<Region>? {
         (rest.owns(point) and every earlier in shape.outline.sides[..index] { earlier.owns(point) })
           or any part in parts { part.owns(point) }
       }
+    }
+
+    invariant every point: Point {
+      if piece.owns(point) and shape.outline.owns(point) { rest.owns(point) }
     }
 
     if rest.within(side.opposite()) is some(outside) { parts.push(outside) }
@@ -51,6 +59,11 @@ fn cut_out(edit pieces: List<Region>, shape: Shape) -> Bool {
     if not shape.outline.owns(point) and any piece in old pieces { piece.owns(point) } {
       any piece in pieces { piece.owns(point) }
     }
+  }
+
+  claim if not result { pieces == old pieces }
+  claim every point: Point {
+    if shape.outline.owns(point) and any piece in old pieces { piece.owns(point) } { result }
   }
 
   before = replace(edit pieces, [])
@@ -73,6 +86,13 @@ pub spec fn is_hidden(point: Point, patches: [Patch]) -> Bool {
   }
 }
 
+// Some point is inside both the character and the patch.
+pub spec fn Patch.is_over(self, character: Shape) -> Bool {
+  any point: Point {
+    is_inside(character.frame, character.box, point) and is_inside(@shape.frame, @shape.box, point)
+  }
+}
+
 pub fn cover_of(character: Shape, patches: [Patch]) -> Cover {
   // A character is covered only if every point in it is under some opaque blackout.
   claim if result is :covered {
@@ -90,9 +110,23 @@ pub fn cover_of(character: Shape, patches: [Patch]) -> Cover {
     }
   }
 
+  // A character isn't bare if anything that can be seen is over it, and isn't just seen through if
+  // anything opaque is.
+  claim every patch in patches {
+    if patch.is_over(character) {
+      (patch.opacity == 0 or result is not :bare)
+        and (patch.opacity < 1 or result is not :see_through)
+    }
+  }
+
   var showing: List<Region> = [character.outline]
   var is_cut = false, is_tinted = false
-  for patch in patches {
+  for index, patch in patches {
+    invariant is_cut or showing == [character.outline]
+    invariant every done in patches[..index] {
+      if done.opacity > 0 and done.is_over(character) { is_cut or (is_tinted and done.opacity < 1) }
+    }
+
     invariant every point: Point {
       if character.outline.owns(point) and not is_hidden(point, patches) {
         any piece in showing { piece.owns(point) }

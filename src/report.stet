@@ -5,7 +5,7 @@ import ./page { Degrees, Points }
 import ./passages { Place }
 import ./proposals { Contact, Proposal, Run }
 import ./region { Region }
-import ./survey { Finding }
+import ./survey { Finding, is_innocent }
 
 type Kind = covered | partly | see_through | bare
 
@@ -24,9 +24,10 @@ fn is_obscured(finding: Finding) -> Bool {
 
 // True if the blackouts hide all that they should, and nothing else.
 pub fn passes(blocks: [List<Finding>]) -> Bool {
-  claim if result {
-    every block in blocks {
-      every finding in block { finding.text is not none or finding.cover is :covered }
+  claim result == every block in blocks {
+    every finding in block {
+      (finding.text is not none or finding.cover is :covered)
+        and (not is_innocent(finding.text) or finding.cover is :bare)
     }
   }
 

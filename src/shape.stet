@@ -135,9 +135,22 @@ pub fn Shape.touches(self, other: Shape) -> Bool {
 
 // The area that the shapes share, if they share any.
 pub fn Shape.overlap(self, other: Shape) -> Region? {
+  claim every point: Point {
+    if is_inside(@frame, @box, point) and is_inside(other.frame, other.box, point) {
+      result is not none
+    }
+  }
+
   if not @is_near(other) { return none }
 
   var shared_part = @outline
-  for side in other.outline.sides { shared_part = try shared_part.within(side) }
+  for side in other.outline.sides {
+    invariant every point: Point {
+      if @outline.owns(point) and other.outline.owns(point) { shared_part.owns(point) }
+    }
+
+    shared_part = try shared_part.within(side)
+  }
+
   shared_part
 }
