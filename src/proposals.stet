@@ -4,7 +4,7 @@ import ./page { Frame, Proposed, Rect }
 import ./passages { Place }
 import ./region { Point }
 import ./shape { Shape, is_on }
-import ./survey { Finding }
+import ./survey { Finding, is_innocent }
 
 // A rectangle, and the first and last characters that it's for.
 pub data Run { frame: Frame, box: Rect, first: Place, last: Place }
@@ -70,7 +70,7 @@ fn runs(block: [Finding]) -> List<Run> {
 
 // The character is innocent text, and its box has a point in common with the rectangle.
 pub spec fn is_touched(finding: Finding, frame: Frame, box: Rect) -> Bool {
-  finding.is_innocent_text() and any point: Point {
+  is_innocent(finding.text) and any point: Point {
     is_on(frame, box, point) and is_on(finding.shape.frame, finding.shape.box, point)
   }
 }

@@ -118,6 +118,8 @@ fn obscurity(stretch: [Finding]) -> Text? {
 
 // Joins touched characters that follow one another into words.
 fn words(contacts: [Contact]) -> List<List<Contact>> {
+  claim result.is_empty() == contacts.is_empty()
+
   var found = List<List<Contact>>()
   for index, contact in contacts {
     if index > 0 and follows(contact, contacts[index - 1]) {
@@ -136,25 +138,45 @@ fn follows(contact: Contact, previous: Contact) -> Bool {
     and contact.is_overlapped == previous.is_overlapped
 }
 
-fn proposal_lines(proposal: Proposal) -> List<Text> {
-  Run { frame, box, first, last } = proposal.run
+pub fn rectangle_line(run: Run) -> Text {
+  Run { frame, box, first, last } = run
   edges = [box.left, box.top, box.right, box.bottom].map(edge => number(Points(edge))).join(", ")
   origin = "x {number(Points(frame.x))}, y {number(Points(frame.y))}"
-  var lines: List<Text> = [
-    "{range(first, last)}: box [{edges}] in frame {origin}, angle {number(Degrees(frame.angle))}",
-  ]
-  for word in words(proposal.contacts) {
-    how = if word[0].is_overlapped { "overlaps" } else { "meets the edge of" }
-    text = quote(word.map(contact => contact.text))
-    lines.push("  FLAGGED: {how} {text} at {range(word[0].place, word[word.size - 1].place)}")
-  }
-
-  lines
+  "{range(first, last)}: box [{edges}] in frame {origin}, angle {number(Degrees(frame.angle))}"
 }
 
-fn section(title: Str, lines: [Text]) -> Text {
-  if lines.is_empty() { return "" }
-  "\n{title}:\n" + lines.map(line => "  {line}\n").join("")
+fn flag(word: [Contact]) -> Text {
+  how = if word[0].is_overlapped { "overlaps" } else { "meets the edge of" }
+  text = quote(word.map(contact => contact.text))
+  "{how} {text} at {range(word[0].place, word[word.size - 1].place)}"
+}
+
+// A rectangle's line, with a flag on the very next.
+pub spec fn flagged(line: [u8]) -> [u8] { line + "\n    FLAGGED: ".bytes }
+
+fn proposal_entry(proposal: Proposal) -> Text {
+  claim if proposal.contacts.size > 0 {
+    result.bytes.contains(flagged(rectangle_line(proposal.run)))
+  }
+
+  claim if proposal.contacts.is_empty() { result == rectangle_line(proposal.run) }
+
+  line = rectangle_line(proposal.run)
+  var entry = copy line
+  for index, word in words(proposal.contacts) {
+    invariant if index == 0 { entry == line } else { appears_at(entry, flagged(line), 0) }
+
+    entry.add("\n    FLAGGED: {flag(word)}")
+  }
+
+  entry
+}
+
+fn section(title: Str, entries: [Text]) -> Text {
+  claim every entry in entries { result.contains(entry) }
+
+  if entries.is_empty() { return "" }
+  "\n{title}:\n" + entries.map(entry => "  {entry}\n").join("")
 }
 
 fn summary(blocks: [List<Finding>], proposals: [Proposal]) -> Text {
@@ -172,6 +194,11 @@ fn summary(blocks: [List<Finding>], proposals: [Proposal]) -> Text {
 }
 
 pub fn write(blocks: [List<Finding>], proposals: [Proposal]) -> Text {
+  claim result.starts_with(if passes(blocks) { "PASS\n" } else { "FAIL\n" })
+  claim every proposal in proposals {
+    if proposal.contacts.size > 0 { result.bytes.contains(flagged(rectangle_line(proposal.run))) }
+  }
+
   var exposed = List<Text>(), underneath = List<Text>(), obscured = List<Text>()
   for block in blocks {
     for stretch in stretches(block) {
@@ -190,5 +217,5 @@ pub fn write(blocks: [List<Finding>], proposals: [Proposal]) -> Text {
     + section("Withheld but exposed (removed from the cleaned page)", exposed)
     + section("Covered but still present underneath (removed from the cleaned page)", underneath)
     + section("Innocent but obscured (kept in the cleaned page)", obscured)
-    + section("Proposed rectangles", proposals.flat_map(proposal_lines))
+    + section("Proposed rectangles", proposals.map(proposal_entry))
 }

@@ -1,4 +1,4 @@
-import ./page { Blackout, Block, Frame, Rect }
+import ./page { Blackout, Block, Frame, Points, Rect }
 import ./proposals { propose }
 import ./samples { line, masked_page, rect }
 import ./survey { survey }
@@ -78,4 +78,22 @@ test "a flag names each word that a proposal touches" {
         FLAGGED: meets the edge of "e" at block 2, character 6
 
     """)
+}
+
+type Shift = Int where -14 <= it <= 14
+
+test "the flags name just the neighbors that reach a rectangle" (offsets: List<(Shift, Shift)>) {
+  var blocks: List<Block> = [line("#")]
+  var expected = "  block 1, character 1: box [0, 0, 6, 10] in frame x 0, y 0, angle 0\n"
+  for (x, y) in offsets {
+    blocks.push(line("a", Frame { x: Points(x), y: Points(y) }))
+    if x.abs() <= 6 and y.abs() <= 10 {
+      how = if x.abs() < 6 and y.abs() < 10 { "overlaps" } else { "meets the edge of" }
+      expected.add("    FLAGGED: {how} \"a\" at block {blocks.size}, character 1\n")
+    }
+  }
+
+  report = report_for(blocks, [])
+  expect report.ends_with("Proposed rectangles:\n{expected}")
+  expect report.contains("(1 flagged)") == expected.contains("FLAGGED")
 }
