@@ -1,10 +1,12 @@
 // Proposes tidy rectangles to replace the hand-drawn ones: one for each run of withheld characters
 // on a line, turned as its block is.
-import ./page { Frame, Proposed, Rect }
+import ./page { Coordinate, Frame, Proposed, Rect }
 import ./passages { Place }
 import ./region { Point }
 import ./shape { Shape, is_on }
 import ./survey { Finding, is_innocent }
+
+part proofs/proposals
 
 // A rectangle, and the first and last characters that it's for.
 pub data Run { frame: Frame, box: Rect, first: Place, last: Place }
@@ -15,6 +17,73 @@ pub spec fn Run.hides(self, character: Shape) -> Bool {
     and character.box.right <= @box.right
     and @box.top <= character.box.top
     and character.box.bottom <= @box.bottom
+}
+
+// The run is for this character, which is withheld.
+spec fn Run.is_for(self, finding: Finding) -> Bool {
+  finding.text is none and @first.index <= finding.place.index <= @last.index
+}
+
+// The run goes from one withheld character of the block to another, with no innocent text between.
+pub spec fn Run.is_stretch_of(self, block: [Finding]) -> Bool {
+  @first.index <= @last.index < block.size
+    and block[@first.index].place == @first
+    and block[@first.index].text is none
+    and block[@last.index].place == @last
+    and block[@last.index].text is none
+    and every index in @first.index..=@last.index {
+      not is_innocent(block[index].text)
+        and if block[index].text is none { @hides(block[index].shape) }
+    }
+}
+
+// Each of the rectangle's edges is the edge of a character that it's for.
+pub spec fn Run.has_no_margin(self, block: [Finding]) -> Bool {
+  (any finding in block { @is_for(finding) and finding.shape.box.left == @box.left })
+    and (any finding in block { @is_for(finding) and finding.shape.box.top == @box.top })
+    and (any finding in block { @is_for(finding) and finding.shape.box.right == @box.right })
+    and (any finding in block { @is_for(finding) and finding.shape.box.bottom == @box.bottom })
+}
+
+spec fn Run.has_character_at(self, y: Coordinate, block: [Finding]) -> Bool {
+  any finding in block {
+    @is_for(finding) and finding.shape.box.top < y < finding.shape.box.bottom
+  }
+}
+
+// No level line can be drawn across the rectangle that passes between its characters.
+pub spec fn Run.is_one_line(self, block: [Finding]) -> Bool {
+  every y: Coordinate {
+    if @box.top < y < @box.bottom { @has_character_at(y, block) }
+  }
+}
+
+spec fn Run.has_character_near(self, x: Coordinate, block: [Finding]) -> Bool {
+  any finding in block {
+    @is_for(finding)
+      and finding.shape.box.left.units - (@box.bottom.units - @box.top.units) <= x.units
+      and x <= finding.shape.box.right
+  }
+}
+
+// No gap between the rectangle's characters is wider than the rectangle is high.
+pub spec fn Run.has_no_wide_gap(self, block: [Finding]) -> Bool {
+  every x: Coordinate {
+    if @box.left <= x <= @box.right { @has_character_near(x, block) }
+  }
+}
+
+pub spec fn Run.is_tidy_in(self, block: [Finding]) -> Bool {
+  opaque
+
+  @is_stretch_of(block)
+    and @has_no_margin(block)
+    and @is_one_line(block)
+    and @has_no_wide_gap(block)
+}
+
+pub spec fn is_numbered(block: [Finding]) -> Bool {
+  every index, finding in block { finding.place.index == index }
 }
 
 fn hull(a: Rect, b: Rect) -> Rect {
@@ -37,29 +106,45 @@ fn Run.is_continued_by(self, next: Shape) -> Bool {
     and gap <= max(height, next_height)
 }
 
+fn Run.new(only: Finding) -> Run {
+  Run { frame: only.shape.frame, box: only.shape.box, first: only.place, last: only.place }
+}
+
+fn Run.extended_to(self, next: Finding) -> Run {
+  Run { ..self, box: hull(@box, next.shape.box), last: next.place }
+}
+
 // Innocent text ends a run, but a space doesn't.
 fn runs(block: [Finding]) -> List<Run> {
+  proved require is_numbered(block)
   claim every finding in block {
     if finding.text is none {
       any run in result { run.hides(finding.shape) }
     }
   }
 
+  claim every run in result { run.is_tidy_in(block) }
+
   var found = List<Run>(), is_open = false
-  for finding in block {
+  for index, finding in block {
+    invariant every run in found { run.is_tidy_in(block) }
+    invariant if is_open {
+      found.last() is some(run)
+        and run.last.index < index
+        and every between in run.last.index + 1..index {
+          block[between].text is not none and not is_innocent(block[between].text)
+        }
+    }
+
     if finding.is_innocent_text() { is_open = false }
     if not finding.is_withheld() { continue }
 
-    shape = finding.shape
-    if is_open and found.last() is some(run) and run.is_continued_by(shape) {
-      found[found.size - 1] = Run { ..run, box: hull(run.box, shape.box), last: finding.place }
+    if is_open and found.last() is some(run) and run.is_continued_by(finding.shape) {
+      proof extending_keeps_tidy(run, block, index)
+      found[found.size - 1] = run.extended_to(finding)
     } else {
-      found.push(Run {
-        frame: shape.frame,
-        box: shape.box,
-        first: finding.place,
-        last: finding.place,
-      })
+      proof one_character_is_tidy(block, index)
+      found.push(Run(finding))
     }
 
     is_open = true
@@ -106,6 +191,16 @@ pub data Proposal { run: Run, contacts: List<Contact> }
 
 pub fn Proposal.is_flagged(self) -> Bool { not @contacts.is_empty() }
 
+pub spec fn Proposal.lists_all_contacts(self, blocks: [List<Finding>]) -> Bool {
+  every block in blocks {
+    every finding in block {
+      if is_touched(finding, @run.frame, @run.box) {
+        any contact in @contacts { contact.place == finding.place }
+      }
+    }
+  }
+}
+
 // The form that the cleaned page has.
 pub fn Proposal.written(self) -> Proposed {
   claim result.frame == @run.frame and result.box == @run.box
@@ -114,7 +209,33 @@ pub fn Proposal.written(self) -> Proposed {
   Proposed { frame: @run.frame, box: @run.box, touches_other_text: @is_flagged() }
 }
 
+fn propose_for(block: [Finding], blocks: [List<Finding>]) -> List<Proposal> {
+  proved require is_numbered(block)
+  claim every finding in block {
+    if finding.text is none {
+      any proposal in result { proposal.run.hides(finding.shape) }
+    }
+  }
+
+  claim every proposal in result {
+    proposal.run.is_tidy_in(block) and proposal.lists_all_contacts(blocks)
+  }
+
+  all_runs = runs(block)
+  var proposals = List<Proposal>()
+  for index, run in all_runs {
+    invariant proposals.size == index and every at, done in proposals { done.run == all_runs[at] }
+    invariant every done in proposals { done.lists_all_contacts(blocks) }
+
+    proposals.push(Proposal { run, contacts: contacts(run, blocks) })
+  }
+
+  proposals
+}
+
 pub fn propose(blocks: [List<Finding>]) -> List<Proposal> {
+  proved require every block in blocks { is_numbered(block) }
+
   // Every withheld character is wholly inside some proposal.
   claim every block in blocks {
     every finding in block {
@@ -124,23 +245,25 @@ pub fn propose(blocks: [List<Finding>]) -> List<Proposal> {
     }
   }
 
-  // A proposal lists all the innocent text that it touches, in any block.
+  // A proposal is no larger than one line's run of withheld characters needs.
   claim every proposal in result {
-    every block in blocks {
-      every finding in block {
-        if is_touched(finding, proposal.run.frame, proposal.run.box) {
-          any contact in proposal.contacts { contact.place == finding.place }
+    any block in blocks { proposal.run.is_tidy_in(block) }
+  }
+
+  // A proposal lists all the innocent text that it touches, in any block.
+  claim every proposal in result { proposal.lists_all_contacts(blocks) }
+
+  var proposals = List<Proposal>()
+  for index, block in blocks {
+    invariant every done in blocks[..index] {
+      every finding in done {
+        if finding.text is none {
+          any proposal in proposals { proposal.run.hides(finding.shape) }
         }
       }
     }
-  }
 
-  all_runs = blocks.flat_map(block => runs(block))
-  var proposals = List<Proposal>()
-  for index, run in all_runs {
-    invariant proposals.size == index and every at, done in proposals { done.run == all_runs[at] }
-
-    proposals.push(Proposal { run, contacts: contacts(run, blocks) })
+    proposals.append(propose_for(block, blocks))
   }
 
   proposals

@@ -72,3 +72,54 @@ test "a proposal is flagged just when a neighbor reaches it" (x: Shift, y: Shift
     propose(survey(masked_page([Block { frame, characters: [neighbor] }, line("#", frame)])))
   expect proposals[0].written().touches_other_text == (x.abs() <= 6 and y.abs() <= 10)
 }
+
+// A character on a coarse grid, so that edges often meet and heights often tie.
+type Step = Int where 0 <= it <= 8
+type Extent = Int where 1 <= it <= 4
+type Role = withheld | space | innocent
+data Glyph { role: Role, x: Step, y: Step, width: Extent, height: Extent }
+
+fn Glyph.character(self) -> Character {
+  text = match @role {
+    :withheld => "#"
+    :space => " "
+    :innocent => "a"
+  }
+
+  Character { text, box: rect(Points(@x), Points(@y), Points(@x + @width), Points(@y + @height)) }
+}
+
+// The unit intervals from the first that any glyph is in to the last, across and then down.
+fn spread(glyphs: [Glyph]) -> (List<Int>, List<Int>) {
+  units = List.filled_by(12, unit => unit)
+  (
+    units.filter(u => glyphs.any(g => g.x <= u) and glyphs.any(g => u < g.x + g.width)),
+    units.filter(u => glyphs.any(g => g.y <= u) and glyphs.any(g => u < g.y + g.height)),
+  )
+}
+
+fn belongs_with(group: [Glyph], next: Glyph) -> Bool {
+  (columns, rows) = spread(group)
+  shared_rows = rows.count(row => next.y <= row < next.y + next.height)
+  gap = spread(group + [next]).0.size - columns.size - next.width
+  (shared_rows * 2 >= rows.size or shared_rows * 2 >= next.height)
+    and (gap <= rows.size or gap <= next.height)
+}
+
+test "the rectangles are those of a model that counts rows and columns" (glyphs: List<Glyph>) {
+  var groups = List<List<Glyph>>()
+  for stretch in glyphs.split_where(glyph => glyph.role is :innocent) {
+    for index, glyph in stretch.filter(each_glyph => each_glyph.role is :withheld) {
+      if index == 0 or not belongs_with(groups[groups.size - 1], glyph) { groups.push([]) }
+      groups[groups.size - 1].push(glyph)
+    }
+  }
+
+  expected = groups.map(group => {
+    (columns, rows) = spread(group)
+    (x, y) = (Points(columns[0]), Points(rows[0]))
+    rect(x, y, x + Points(columns.size), y + Points(rows.size))
+  })
+
+  expect boxes_for(Block { characters: glyphs.map(glyph => glyph.character()) }) == expected
+}
