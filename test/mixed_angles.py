@@ -12,15 +12,31 @@ import random
 import re
 import subprocess
 
+TEXT = "ABCDEFwxyz"
+PERCENT = r"(under |over )?([\d.]+)%"
+WITHHELD_LINES = {
+    "covered": "",
+    "partly": f": {PERCENT} shows, within .*",
+    "see-through": ": all shows through a blackout that isn't opaque",
+    "bare": ": all shows, with no blackout",
+}
+INNOCENT_LINES = {
+    "covered": "hidden",
+    "partly": f"{PERCENT} hidden",
+    "see-through": "under a blackout that isn't opaque",
+    "bare": None,
+}
+
 rng = random.Random(1)
+seen = collections.Counter()
 
 
 def number(low, high):
     return round(rng.uniform(low, high), 4)
 
 
-def placed(size):
-    frame = {"x": number(0, 40), "y": number(0, 40), "angle": number(-360, 360)}
+def placed(size, spread=40):
+    frame = {"x": number(0, spread), "y": number(0, spread), "angle": number(-360, 360)}
     return frame, [number(-size, -1), number(-size, -1), number(1, size), number(1, size)]
 
 
@@ -69,44 +85,118 @@ def areas(character, covers):
     return totals[True], totals[False]
 
 
-seen = collections.Counter()
-for _ in range(150):
-    # The first six characters are withheld, and each has a block to itself.
-    characters = [placed(4) for _ in range(10)]
-    blackouts = [placed(16) for _ in range(6)]
+def scattered_page():
+    """The blackouts are opaque, and fall anywhere."""
+    return [placed(4) for _ in range(10)], [(*placed(16), 1) for _ in range(6)]
+
+
+def careful_page():
+    """Each withheld character has its own blackout, so a page passes, or fails for few reasons."""
+    characters = [placed(4, spread=90) for _ in range(10)]
+    blackouts = [
+        (frame, [round(edge * 1.5, 4) for edge in box], 0.9 if rng.random() < 0.05 else 1)
+        for frame, box in characters[:6]
+    ]
+    return characters, blackouts + [(*placed(16, spread=90), rng.choice([0, 0.5])) for _ in range(2)]
+
+
+def run(characters, blackouts):
+    """The first six characters are withheld, and each character has a block to itself."""
     page = {
         "blocks": [
             {"frame": frame, "characters": [{"text": text, "box": box}]}
-            for text, (frame, box) in zip("ABCDEFwxyz", characters)
+            for text, (frame, box) in zip(TEXT, characters)
         ],
-        "blackouts": [{"frame": frame, "box": box} for frame, box in blackouts],
-        "withhold": [{"text": "ABCDEF"}],
+        "blackouts": [
+            {"frame": frame, "box": box, "opacity": opacity} for frame, box, opacity in blackouts
+        ],
+        "withhold": [{"text": TEXT[:6]}],
     }
     with open("page.json", "w") as file:
         json.dump(page, file)
     command = [os.environ["PROGRAM"], "page.json", "--cleaned", "clean.json"]
-    report = subprocess.run(command, capture_output=True, text=True).stdout
+    outcome = subprocess.run(command, capture_output=True, text=True)
     with open("clean.json") as file:
-        proposed = json.load(file)["proposed"]
+        return outcome.returncode, outcome.stdout, json.load(file)["proposed"]
 
-    shapes = [edges(*character) for character in characters]
-    for index, shape in enumerate(shapes[:6]):
-        hidden, showing = areas(shape, [edges(*blackout) for blackout in blackouts])
-        verdict = re.search(rf"^  block {index + 1}, character 1(.*)$", report, re.M)[1]
-        if showing == 0:
-            seen["covered"] += 1
-            assert verdict == "", (page, index)
-        elif hidden == 0:
-            seen["bare"] += 1
-            assert verdict == ": all shows, with no blackout", (page, index)
+
+def cover(shape, blackouts):
+    """Returns how the character fares, and the percentage of it that shows."""
+    opaque = [edges(frame, box) for frame, box, opacity in blackouts if opacity == 1]
+    tinted = [edges(frame, box) for frame, box, opacity in blackouts if 0 < opacity < 1]
+    hidden, showing = areas(shape, opaque)
+    if showing == 0:
+        return "covered", 0
+    if hidden > 0:
+        return "partly", 100 * showing / (hidden + showing)
+    return "see-through" if areas(shape, tinted)[0] > 0 else "bare", 100
+
+
+def check_line(lines, expected, percent):
+    """`expected` is a pattern for the only line about a character, or None if it should have none."""
+    assert len(lines) == (expected is not None), lines
+    for line in lines:
+        found = re.fullmatch(expected, line)
+        assert found, (line, expected)
+        if found.groups():
+            assert abs(float(found[2]) - percent) <= (0.1 if found[1] else 0.0501), (line, percent)
+
+
+def check_characters(report, shapes, blackouts):
+    """Returns the numbers of exposed and of obscured characters."""
+    exposed = obscured = 0
+    for index, shape in enumerate(shapes):
+        kind, percent = cover(shape, blackouts)
+        lines = re.findall(rf"^  block {index + 1}, character 1(?!: box)(.*)$", report, re.M)
+        if index < 6:
+            seen["withheld", kind] += 1
+            exposed += kind != "covered"
+            check_line(lines, WITHHELD_LINES[kind], percent)
         else:
-            seen["partly"] += 1
-            beyond, percent = re.match(r": (under |over )?([\d.]+)% shows", verdict).groups()
-            error = abs(float(percent) - 100 * showing / (hidden + showing))
-            assert error <= (0.1 if beyond else 0.0501), (page, index)
+            seen["innocent", kind] += 1
+            obscured += kind != "bare"
+            ending = INNOCENT_LINES[kind]
+            check_line(lines, ending and f': "{TEXT[index]}" is {ending}', 100 - percent)
+    return exposed, obscured
 
-        touches = any(areas(shape, [other])[0] > 0 for other in shapes[6:])
-        seen[f"touches {touches}"] += 1
-        assert proposed[index]["touches_other_text"] == touches, (page, index)
 
-assert len(seen) == 5 and min(seen.values()) >= 50, seen
+def check_proposals(report, proposed, characters, shapes):
+    """Returns the number that are flagged."""
+    entries = re.findall(r"^  block \d+, character 1: box .*\n((?:    .*\n)*)", report, re.M)
+    assert len(entries) == len(proposed) == 6
+    for index, (frame, box) in enumerate(characters[:6]):
+        flags = "".join(
+            f'    FLAGGED: overlaps "{TEXT[other]}" at block {other + 1}, character 1\n'
+            for other in range(6, 10)
+            if areas(shapes[index], [shapes[other]])[0] > 0
+        )
+        seen["flagged", bool(flags)] += 1
+        assert entries[index] == flags, index
+        assert proposed[index] == {"frame": frame, "box": box, "touches_other_text": bool(flags)}
+    return sum(bool(entry) for entry in entries)
+
+
+def check(characters, blackouts):
+    exit_code, report, proposed = run(characters, blackouts)
+    shapes = [edges(*character) for character in characters]
+    exposed, obscured = check_characters(report, shapes, blackouts)
+    flagged = check_proposals(report, proposed, characters, shapes)
+    seen["exposes, obscures", exposed > 0, obscured > 0] += 1
+    assert exit_code == (1 if exposed or obscured else 0)
+    assert report.splitlines()[:4] == [
+        "FAIL" if exposed or obscured else "PASS",
+        f"Withheld characters: 6 ({6 - exposed} covered, {exposed} exposed)",
+        f"Innocent characters obscured: {obscured}",
+        f"Proposed rectangles: 6 ({flagged} flagged)",
+    ]
+
+
+for make_page in [scattered_page] * 150 + [careful_page] * 450:
+    page = make_page()
+    try:
+        check(*page)
+    except AssertionError as error:
+        raise AssertionError(page) from error
+
+# Every outcome came up often, including a pass, and a failure for each reason alone.
+assert len(seen) == 14 and min(seen.values()) >= 50, seen
