@@ -25,8 +25,8 @@
   Accents count. If a passage matches part of a character, the whole character is withheld.
 - Dashes aren't ignored in a passage that begins or ends with one, such as "-500".
 - The spaces and dashes inside a passage are withheld, and have to be covered like its letters.
-- If a withheld character is printed twice, the copy is withheld too. A copy has the same text, and
-  the two share more than half of each box.
+- If a withheld character is printed twice, the copy is withheld too, and so is a copy of that. A
+  copy has the same text, and the two share more than half of each box.
 - White space isn't innocent text, so covering or touching it isn't reported. A character whose
   text is empty is innocent text.
 - Innocent text counts as obscured under any blackout whose opacity is above 0.

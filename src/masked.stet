@@ -1,7 +1,6 @@
 // A page with the withheld text taken out. All output is made from this and never from the
 // original, so the code that writes it has no withheld text to leak.
-import ./page { Blackout, Block, Character, Frame, Page, Proposed, Rect }
-import ./passages { Place }
+import ./page { Blackout, Block, Character, Frame, Page, Place, Proposed, Rect }
 
 // A withheld character keeps its box, which has to be checked, but has no text.
 pub data Cell { text: Text?, box: Rect }

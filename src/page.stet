@@ -40,6 +40,40 @@ pub data Page {
 
 pub Page is Json
 
+// A block and a character in it, both counted from 0.
+pub data Place { block: Size, index: Size }
+
+pub spec fn Page.has(self, place: Place) -> Bool {
+  place.block < @blocks.size and place.index < @blocks[place.block].characters.size
+}
+
+// The place of every character, in reading order.
+pub fn Page.places(self) -> List<Place> {
+  claim every place: Place { result.has(place) == @has(place) }
+  claim every at in 1..result.size { result[at - 1].is_before(result[at]) }
+
+  var places = List<Place>()
+  for block, content in @blocks {
+    invariant every place: Place { places.has(place) == (@has(place) and place.block < block) }
+
+    for index in 0..content.characters.size {
+      invariant every place: Place {
+        places.has(place) == (@has(place) and place.is_before(Place { block, index }))
+      }
+
+      places.push(Place { block, index })
+    }
+  }
+
+  places
+}
+
+pub spec fn Place.is_before(self, other: Place) -> Bool {
+  @block < other.block or (@block == other.block and @index < other.index)
+}
+
+pub fn Page.text_at(self, place: Place) -> Str { @blocks[place.block].characters[place.index].text }
+
 // A box is written as [left, top, right, bottom].
 pub Rect is StandIn {
   is_lossless = true

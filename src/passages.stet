@@ -1,10 +1,7 @@
 // Finds the characters that a page's passages name.
 import unicode
-import ./page { Page, Span }
-import ./shape { Shape }
-
-// A block and a character in it, both counted from 0.
-pub data Place { block: Size, index: Size }
+import ./copies { with_copies }
+import ./page { Page, Place, Span }
 
 // The passage is given by its position in `withhold`, since its text is private.
 pub data BadPassage { index: Size, problem: Problem }
@@ -117,34 +114,6 @@ fn text_places(readings: Readings, text: Str) -> Set<Place> {
   found
 }
 
-fn is_in_same_spot(a: Shape, b: Shape) -> Bool {
-  a.overlap(b) is some(both) and both.area() * 2.0 > max(a.outline.area(), b.outline.area())
-}
-
-// A page may print a character twice in one spot, for a bold look or as a scan's text layer. If a
-// span named only one of the two, the other would be released, and quoted as innocent.
-fn overprints(page: Page, named: Set<Place>) -> List<Place> {
-  var shapes_by_text = Map<Text, List<Shape>>()
-  for place in named {
-    content = page.blocks[place.block]
-    character = content.characters[place.index]
-    shapes_by_text.get_or_insert(character.text, []).push(Shape(content.frame, character.box))
-  }
-
-  var copies = List<Place>()
-  for block, content in page.blocks {
-    for index, character in content.characters {
-      place = Place { block, index }
-      if named.has(place) { continue }
-      originals = shapes_by_text.get(character.text) else continue
-      shape = Shape(content.frame, character.box)
-      if originals.any(original => is_in_same_spot(original, shape)) { copies.push(place) }
-    }
-  }
-
-  copies
-}
-
 pub fn withheld_places(page: Page) -> Set<Place> {
   // No passage is skipped, and all that each one names is withheld.
   claim if succeeds { span_places never failed and text_places never failed }
@@ -189,7 +158,5 @@ pub fn withheld_places(page: Page) -> Set<Place> {
     withheld.add_all(found)
   }
 
-  copies = overprints(page, withheld)
-  withheld.extend(copies)
-  withheld
+  with_copies(page, withheld)
 }

@@ -1,7 +1,6 @@
 // Proposes tidy rectangles to replace the hand-drawn ones: one for each run of withheld characters
 // on a line, turned as its block is.
-import ./page { Coordinate, Frame, Proposed, Rect }
-import ./passages { Place }
+import ./page { Coordinate, Frame, Place, Proposed, Rect }
 import ./region { Point }
 import ./shape { Shape, is_on }
 import ./survey { Finding, is_innocent }

@@ -1,8 +1,7 @@
 // Words the findings for the person who has to check the page.
 import printf
 import ./coverage { Cover }
-import ./page { Degrees, Points }
-import ./passages { Place }
+import ./page { Degrees, Place, Points }
 import ./proposals { Contact, Proposal, Run }
 import ./region { Region }
 import ./survey { Finding, is_innocent }

@@ -1,8 +1,7 @@
 // Compares every character on a page with the page's blackouts.
 import ./coverage { Cover, Patch, cover_of, is_hidden }
 import ./masked { Cell, Masked, MaskedBlock }
-import ./page { Blackout, Frame, Rect }
-import ./passages { Place }
+import ./page { Blackout, Frame, Place, Rect }
 import ./region { Point }
 import ./shape { Shape, is_inside, is_on }
 
