@@ -74,6 +74,11 @@ pub spec fn Place.is_before(self, other: Place) -> Bool {
 
 pub fn Page.text_at(self, place: Place) -> Str { @blocks[place.block].characters[place.index].text }
 
+// The same for claims, and empty if there's no such character.
+pub spec fn Page.bytes_at(self, place: Place) -> [u8] {
+  if @has(place) { @blocks[place.block].characters[place.index].text.bytes } else { [] }
+}
+
 // A box is written as [left, top, right, bottom].
 pub Rect is StandIn {
   is_lossless = true

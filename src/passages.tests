@@ -98,3 +98,14 @@ test "a character is withheld just when it's in some occurrence" (letters: Lette
 
   expect marked(text, wanted).bytes == expected
 }
+
+test "two accents on one letter are found in either order, even as characters of their own" {
+  name = each("Vi\u{1ec7}t", "Vi\u{ea}\u{323}t", "Vie\u{302}\u{323}t", "Vie\u{323}\u{302}t")
+  expect marked("Vi\u{1ec7}t, Vi\u{ea}\u{323}t, Vie\u{302}\u{323}t", name) == "####, #####, ######"
+  arabic = "\u{645}\u{651}\u{64e}\u{62f}"
+  expect marked(arabic, arabic) == "####"
+}
+
+test "a withheld letter takes its accent along" {
+  expect marked("Jose\u{301}, Jos\u{e9}", "Jose") == "#####, ####"
+}

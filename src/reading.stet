@@ -1,0 +1,179 @@
+// Searches a page's text as one run, so that a passage can carry on into the next line or block.
+import ./page { Page, Place }
+import ./spelling { is_accent, spelling }
+
+// What to look for.
+pub data Query { letters: List<Char>, keeps_dashes: Bool } where not letters.is_empty()
+
+// Dashes are skipped like spaces, to find a name that's hyphenated at the end of a line, or a
+// number that's grouped another way. But a dash at either end, as in "-500", has to be removed too.
+pub fn Query.of(passage: Str) -> Query? {
+  dashed = try spelling(passage, keeps_dashes: true)
+  keeps_dashes = dashed.first() == '-' or dashed.last() == '-'
+  Query { letters: try spelling(passage, keeps_dashes), keeps_dashes }
+}
+
+// A character, and the accents that follow it as characters of their own. They're spelled together,
+// since two accents on one letter may be listed in either order.
+pub data Cluster { places: List<Place>, text: Text }
+
+// The clusters have just these places, in order, and the text that the page has there.
+pub spec fn are_clusters_of(clusters: [Cluster], page: Page, places: [Place]) -> Bool {
+  clusters.flat_map(cluster => cluster.places) == places
+    and every cluster in clusters { cluster.is_on(page) }
+    and every at in 1..clusters.size { not is_accent(page.text_at(clusters[at].places[0])) }
+}
+
+spec fn Cluster.is_on(self, page: Page) -> Bool {
+  @places.size > 0
+    and @text.bytes == @places.flat_map(place => page.bytes_at(place))
+    and every at, place in @places {
+      page.has(place) and (at == 0 or is_accent(page.text_at(place)))
+    }
+}
+
+fn cluster(page: Page, places: [Place]) -> List<Cluster> {
+  claim are_clusters_of(result, page, places)
+
+  var clusters = List<Cluster>()
+  for at, place in places {
+    invariant are_clusters_of(clusters, page, places[..at])
+
+    text = page.text_at(place)
+    if is_accent(text) and clusters.pop() is some(base) {
+      clusters.push(Cluster { places: base.places + [place], text: base.text + text })
+    } else {
+      clusters.push(Cluster { places: [place], text })
+    }
+  }
+
+  clusters
+}
+
+// The clusters' spellings, end to end. Each goes from its start to the next one's.
+data Spelled { letters: List<Char>, starts: List<Size> }
+
+spec fn Spelled.is_in_order(self) -> Bool {
+  @starts.first() == 0 and @starts.last() == @letters.size and every later in 0..@starts.size {
+    every at in 0..later { @starts[at] <= @starts[later] }
+  }
+}
+
+spec fn Spelled.spells(self, clusters: [Cluster], keeps_dashes: Bool) -> Bool {
+  @is_in_order() and @starts.size == clusters.size + 1 and every at, cluster in clusters {
+    @starts[at] <= @starts[at + 1] <= @letters.size
+      and @letters[@starts[at]..@starts[at + 1]] == (spelling(cluster.text, keeps_dashes) else [])
+  }
+}
+
+fn Spelled.new(clusters: [Cluster], keeps_dashes: Bool) -> Spelled {
+  claim result.spells(clusters, keeps_dashes)
+
+  var letters = List<Char>(), starts: List<Size> = [0]
+  for at, cluster in clusters {
+    invariant Spelled { letters, starts }.spells(clusters[..at], keeps_dashes)
+
+    letters.append(spelling(cluster.text, keeps_dashes) else [])
+    starts.push(letters.size)
+  }
+
+  Spelled { letters, starts }
+}
+
+spec fn Spelled.occurs_at(self, wanted: [Char], start: Int) -> Bool {
+  0 <= start <= @letters.size - wanted.size and @letters[start..start + wanted.size] == wanted
+}
+
+// The cluster has one of these letters, or is between two of them.
+spec fn Spelled.is_among(self, at: Int, start: Int, end: Int) -> Bool {
+  0 <= at < @starts.size - 1 and @starts[at] < end and start < @starts[at + 1]
+}
+
+// The cluster is in an occurrence that starts before `limit`.
+spec fn Spelled.is_found_before(self, limit: Int, at: Int, wanted: [Char]) -> Bool {
+  any start in 0..limit {
+    @occurs_at(wanted, start) and @is_among(at, start, start + wanted.size)
+  }
+}
+
+// Returns the positions of the clusters in every occurrence. Occurrences may overlap.
+fn Spelled.occurrences(self, wanted: [Char]) -> Set<Int> {
+  proved require @is_in_order() and wanted.size > 0
+  claim every at: Int {
+    result.has(at) == @is_found_before(@letters.size, at, wanted)
+  }
+
+  var found = Set<Int>()
+  for start in 0..@letters.size - wanted.size + 1 {
+    invariant every at: Int { found.has(at) == @is_found_before(start, at, wanted) }
+
+    end = start + wanted.size
+    if @letters[start..end] == wanted { found.extend(@clusters_among(start, end)) }
+  }
+
+  found
+}
+
+fn Spelled.clusters_among(self, start: Size, end: Size) -> List<Int> {
+  proved require @is_in_order() and start < end <= @letters.size
+  claim every at: Int { result.has(at) == @is_among(at, start, end) }
+
+  first = @starts.partition_point(offset => offset <= start) - 1
+  var found = List<Int>()
+  for at in first..@starts.partition_point(offset => offset < end) { found.push(at) }
+  found
+}
+
+pub type Reading {
+  pub readonly clusters: List<Cluster>,
+  with_dashes: Spelled,
+  without_dashes: Spelled,
+}
+  claim @with_dashes.spells(@clusters, true) and @without_dashes.spells(@clusters, false)
+
+// Reads the characters at these places.
+pub fn Reading.new(page: Page, places: [Place]) -> Reading {
+  claim are_clusters_of(result.clusters, page, places)
+
+  clusters = cluster(page, places)
+  Reading {
+    with_dashes: Spelled(clusters, keeps_dashes: true),
+    without_dashes: Spelled(clusters, keeps_dashes: false),
+    clusters,
+  }
+}
+
+pub spec fn Reading.finds(self, query: Query, place: Place) -> Bool {
+  spelled = if query.keeps_dashes { @with_dashes } else { @without_dashes }
+  any at, cluster in @clusters {
+    cluster.places.has(place) and spelled.is_found_before(spelled.letters.size, at, query.letters)
+  }
+}
+
+fn places_in(clusters: [Cluster], chosen: Set<Int>) -> Set<Place> {
+  claim every place: Place {
+    result.has(place)
+      == any at, cluster in clusters { chosen.has(at) and cluster.places.has(place) }
+  }
+
+  var found = Set<Place>()
+  for at in chosen {
+    invariant every place: Place {
+      found.has(place) == any done, cluster in clusters {
+        chosen.has(done) and not _rest.has(done) and cluster.places.has(place)
+      }
+    }
+
+    found.extend(clusters[at].places)
+  }
+
+  found
+}
+
+// Returns the characters of every occurrence, with the spaces and dashes inside it.
+pub fn Reading.matches(self, query: Query) -> Set<Place> {
+  claim every place: Place { result.has(place) == @finds(query, place) }
+
+  spelled = if query.keeps_dashes { @with_dashes } else { @without_dashes }
+  places_in(@clusters, spelled.occurrences(query.letters))
+}

@@ -1,0 +1,33 @@
+// Which differences between two texts are ignored when they're compared.
+import unicode
+
+// True for white space, and for the likes of a soft hyphen or a zero-width joiner.
+fn is_invisible(c: Char) -> Bool { c.is_space() or unicode.is_default_ignorable(c) }
+
+fn is_dash(c: Char) -> Bool { unicode.category(c) is :dash_punctuation or c == '−' }
+
+// Text as it's compared: without case, spacing or ligatures, and with one kind of dash and quote.
+// Returns none if that leaves nothing.
+pub fn spelling(text: Str, keeps_dashes: Bool) -> List<Char>? {
+  claim if result is some(letters) { not letters.is_empty() }
+
+  var letters = List<Char>()
+  for c in unicode.fold_full(unicode.nfkd(text)).chars {
+    if is_dash(c) {
+      if keeps_dashes { letters.push('-') }
+    } else if not is_invisible(c) {
+      letters.push(match c {
+        '‘' | '’' => '\''
+        '“' | '”' => '"'
+        else => c
+      })
+    }
+  }
+
+  if letters.is_empty() { none } else { letters }
+}
+
+// True for a mark that goes over or under the character before it.
+pub fn is_accent(text: Str) -> Bool {
+  text.bytes.decode_char(0) is some((first, _)) and unicode.category(first) is :nonspacing_mark
+}
