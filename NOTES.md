@@ -24,6 +24,7 @@
 - Matching treats a ligature as its letters, curly quotes as straight ones, and all dashes alike.
   Accents count. If a passage matches part of a character, the whole character is withheld, with
   any accents that follow it as characters of their own.
+- The Turkish ı and İ match i, since each differs only by case from I or i.
 - Dashes aren't ignored in a passage that begins or ends with one, such as "-500".
 - The spaces and dashes inside a passage are withheld, and have to be covered like its letters.
 - If a withheld character is printed twice, the copy is withheld too, and so is a copy of that. A

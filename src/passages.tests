@@ -31,6 +31,12 @@ test marked {
   "O’Neil", "O'Neil"                    => "######"
   "Jose\u{301}, Jos\u{e9}", "JOS\u{c9}" => "#####, ####"
   "Gri\u{fb03}n", "griff"               => "####n"
+  "Oʼ‛", "O''"                          => "###"
+  "„Al“", `"Al"`                        => "####"
+  "YILMAZ, Yılmaz", "Yılmaz"            => "######, ######"
+  "DEMİR, DEMI\u{307}R", "Demir"        => "#####, ######"
+  "Żak, Zak", "żak"                     => "###, Zak"
+  "STRASSE", "Straße"                   => "#######"
   "121212", "1212"                      => "######"
   "asleep", "Lee"                       => "as###p"
 }

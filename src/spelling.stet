@@ -1,6 +1,10 @@
 // Which differences between two texts are ignored when they're compared.
 import unicode
 
+// Turkish has İ as the capital of i, and I as the capital of ı. So to ignore case, all four are
+// alike.
+const dot_above = '\u{307}'
+
 // True for white space, and for the likes of a soft hyphen or a zero-width joiner.
 fn is_invisible(c: Char) -> Bool { c.is_space() or unicode.is_default_ignorable(c) }
 
@@ -15,10 +19,11 @@ pub fn spelling(text: Str, keeps_dashes: Bool) -> List<Char>? {
   for c in unicode.fold_full(unicode.nfkd(text)).chars {
     if is_dash(c) {
       if keeps_dashes { letters.push('-') }
-    } else if not is_invisible(c) {
+    } else if not is_invisible(c) and not (c == dot_above and letters.last() == 'i') {
       letters.push(match c {
-        '‘' | '’' => '\''
-        '“' | '”' => '"'
+        '‘' | '’' | '‚' | '‛' | 'ʼ' => '\''
+        '“' | '”' | '„' | '\u{201f}' => '"'
+        'ı' => 'i'
         else => c
       })
     }
