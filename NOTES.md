@@ -29,6 +29,8 @@
 - The spaces and dashes inside a passage are withheld, and have to be covered like its letters.
 - If a withheld character is printed twice, the copy is withheld too, and so is a copy of that. A
   copy has the same text, and the two share more than half of each box.
+- A passage is also looked for with the copies left out, so "Bob" is found in bold text that's
+  printed as "BBoobb".
 - White space isn't innocent text, so covering or touching it isn't reported. A character whose
   text is empty is innocent text.
 - Innocent text counts as obscured under any blackout whose opacity is above 0.

@@ -36,6 +36,11 @@ pub spec fn has_its_copies(page: Page, places: Set<Place>) -> Bool {
 }
 
 data Printing { place: Place, shape: Shape }
+
+fn Printing.new(page: Page, place: Place) -> Printing {
+  Printing { place, shape: shape_at(page, place) else panic("the place is on the page") }
+}
+
 data Lookalikes { by_text: Map<Text, List<Printing>> }
 
 spec fn Lookalikes.are_on(self, page: Page) -> Bool {
@@ -79,8 +84,7 @@ fn Lookalikes.new(page: Page, named: Set<Place>) -> Lookalikes {
 
     if named.has(place) { continue }
     edit printings = by_text.get(page.text_at(place)) else continue
-    shape = shape_at(page, place) else panic("the place is on the page")
-    printings.push(Printing { place, shape })
+    printings.push(Printing(page, place))
   }
 
   Lookalikes { by_text }
@@ -98,7 +102,7 @@ fn Lookalikes.copies_of(
     if is_copy(page, original, other) { named.has(other) or result.has(other) }
   }
 
-  shape = shape_at(page, original) else panic("the place is on the page")
+  shape = Printing(page, original).shape
   var found = List<Place>()
   printings = @by_text[page.text_at(original)]
   for at, other in printings {
@@ -162,4 +166,27 @@ pub fn with_copies(page: Page, named: Set<Place>) -> Set<Place> {
   }
 
   withheld
+}
+
+// The characters that are copies of earlier ones.
+pub fn repeats(page: Page) -> Set<Place> {
+  var found = Set<Place>()
+  for _, places in page.places().group_by(place => page.text_at(place)) {
+    // Going down the page, each printing is only compared with those that are level with it.
+    var printings = places.map(place => Printing(page, place))
+    printings.sort_by_int(printing => printing.shape.top())
+    for at, upper in printings {
+      for lower in printings[at + 1..] {
+        if lower.shape.top() > upper.shape.bottom() { break }
+        if not upper.shape.is_near(lower.shape) { continue }
+
+        later = if upper.place.is_before(lower.place) { lower.place } else { upper.place }
+        if not found.has(later) and common_spot(upper.shape, lower.shape) is not none {
+          found.add(later)
+        }
+      }
+    }
+  }
+
+  found
 }

@@ -52,3 +52,23 @@ test "the copies are those of a model in whole numbers" (digits: Digits) {
 
   expect blocks_withheld(digits.map(digit => digit.block())) == expected.sorted()
 }
+
+test "the repeats are the characters with an earlier copy" (digits: Digits, rows: [Step; 12]) {
+  // Spreading them down the page makes the search stop early.
+  blocks = List.filled_by(digits.size, at => Block {
+    ..digits[at].block(),
+    frame: Frame { y: Points(rows[at] / 2 * 9) },
+  })
+
+  found = repeats(Page { blocks, blackouts: [], withhold: [] })
+  for block, digit in digits {
+    var has_copy = false
+    for earlier in 0..block {
+      if blocks[earlier].frame == blocks[block].frame and digit.is_copy_of(digits[earlier]) {
+        has_copy = true
+      }
+    }
+
+    expect found.has(Place { block, index: 0 }) == has_copy
+  }
+}

@@ -68,7 +68,7 @@ pub fn Page.places(self) -> List<Place> {
   places
 }
 
-pub spec fn Place.is_before(self, other: Place) -> Bool {
+pub fn Place.is_before(self, other: Place) -> Bool {
   @block < other.block or (@block == other.block and @index < other.index)
 }
 

@@ -1,5 +1,5 @@
 // Finds the characters that a page's passages name.
-import ./copies { with_copies }
+import ./copies { repeats, with_copies }
 import ./page { Page, Place, Span }
 import ./reading { Query, Reading }
 
@@ -34,11 +34,25 @@ fn span_places(page: Page, span: Span) -> Set<Place> {
   found
 }
 
-fn text_places(reading: Reading, text: Str) -> Set<Place> {
+// Bold text that's printed a letter at a time reads as "BBoobb", so it's also read without its
+// repeats. The whole text is still read too, since the letters of a ligature may share one box.
+fn readings_of(page: Page) -> List<Reading> {
+  places = page.places()
+  repeated = repeats(page)
+  var readings: List<Reading> = [Reading(page, places)]
+  if not repeated.is_empty() {
+    readings.push(Reading(page, places.filter(place => not repeated.has(place))))
+  }
+
+  readings
+}
+
+fn text_places(readings: [Reading], text: Str) -> Set<Place> {
   claim if succeeds { not result.is_empty() }
 
   query = Query.of(text) else fail Problem.blank
-  found = reading.matches(query)
+  var found = Set<Place>()
+  for reading in readings { found.add_all(reading.matches(query)) }
   if found.is_empty() { fail Problem.not_found }
   found
 }
@@ -62,7 +76,7 @@ pub fn withheld_places(page: Page) -> Set<Place> {
     }
   }
 
-  reading = Reading(page, page.places())
+  readings = readings_of(page)
   var withheld = Set<Place>()
   for index, passage in page.withhold {
     invariant every span_places returned found {
@@ -75,7 +89,7 @@ pub fn withheld_places(page: Page) -> Set<Place> {
 
     found = match passage {
       :span(span) => span_places(page, span)
-      :text(text) => text_places(reading, text)
+      :text(text) => text_places(readings, text)
     } catch problem {
       fail BadPassage { index, problem }
     }

@@ -1,5 +1,5 @@
-import ./page { Coordinate, Frame, Passage, Points }
-import ./samples { line }
+import ./page { Block, Character, Coordinate, Frame, Passage, Points }
+import ./samples { line, rect }
 
 // Each part of `text` between bars is a block. Returns it with a # for each withheld character.
 fn marked_by(text: Str, withhold: List<Passage>) -> Text {
@@ -81,6 +81,29 @@ test "a second printing of a withheld character in the same spot is withheld too
   expect takes_along("1", each(Coordinate(0), 0.3, -2.9))
   expect not takes_along("1", each(Coordinate(3), -6, 40))
   expect not takes_along("7", 0)
+}
+
+// Each letter of `text` is printed where the digit below it says. Returns the letters that are
+// kept.
+fn kept_of(text: Str, columns: Str, passage: Text) -> Text {
+  characters = List.filled_by(text.size, at => {
+    left = Points(6 * Int(columns[at] - '0')) + Points.units(at * 100)
+    Character { text: text[at..=at], box: rect(left, 0, left + 6, 10) }
+  })
+
+  page = Page { blocks: [Block { characters }], blackouts: [], withhold: [:text(passage)] }
+  withheld = withheld_places(page)
+  page.places().filter(place => not withheld.has(place)).map(place => page.text_at(place)).join("")
+}
+
+test "a passage is found in text that's printed twice, a letter or a word at a time" {
+  expect kept_of("Bob,BBoobb..", "012344556677", "Bob") == ",.."
+  expect kept_of("AAnnnnaa", "00112233", "Ann") == "aa"
+  expect kept_of("AlAlBoBoCyCy", "010123234545", "Al Bo Cy") == ""
+}
+
+test "a passage is still found if two of its letters share a box" {
+  expect kept_of("Jeff.", "01223", "Jeff") == "."
 }
 
 type Letter = a | b

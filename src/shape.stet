@@ -110,6 +110,10 @@ pub fn Shape.new(frame: Frame, box: Rect) -> Shape {
   Shape { frame, box, outline: edge, bounds }
 }
 
+// The shape is wholly between these two heights on the page.
+pub fn Shape.top(self) -> Int { @bounds.top }
+pub fn Shape.bottom(self) -> Int { @bounds.bottom }
+
 // False if the shapes are plainly apart.
 pub fn Shape.is_near(self, other: Shape) -> Bool {
   claim every point: Point {
