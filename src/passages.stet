@@ -1,7 +1,7 @@
 // Finds the characters that a page's passages name.
-import ./copies { repeats, with_copies }
-import ./page { Page, Place, Span }
-import ./reading { Query, Reading }
+import ./copies { has_its_copies, repeats, with_copies }
+import ./page { Page, Passage, Place, Span }
+import ./reading { Query, Reading, are_clusters_of }
 
 // The passage is given by its position in `withhold`, since its text is private.
 pub data BadPassage { index: Size, problem: Problem }
@@ -12,15 +12,19 @@ pub table Problem | message: Str {
   bad_span        | "isn't a range of characters on the page"
 }
 
+spec fn is_on_page(span: Span, page: Page) -> Bool {
+  1 <= span.block <= page.blocks.size
+    and 1 <= span.first <= span.last <= page.blocks[span.block - 1].characters.size
+}
+
+spec fn is_in_span(place: Place, span: Span) -> Bool {
+  place.block + 1 == span.block and span.first <= place.index + 1 <= span.last
+}
+
 fn span_places(page: Page, span: Span) -> Set<Place> {
-  claim succeeds
-    == (1 <= span.block <= page.blocks.size
-      and 1 <= span.first <= span.last <= page.blocks[span.block - 1].characters.size)
+  claim succeeds == is_on_page(span, page)
   claim if succeeds {
-    every place: Place {
-      result.has(place)
-        == (place.block + 1 == span.block and span.first <= place.index + 1 <= span.last)
-    }
+    every place: Place { result.has(place) == is_in_span(place, span) }
   }
 
   if not 1 <= span.block <= page.blocks.size { fail Problem.bad_span }
@@ -34,57 +38,86 @@ fn span_places(page: Page, span: Span) -> Set<Place> {
   found
 }
 
+fn leave_out(places: [Place], unwanted: Set<Place>) -> List<Place> {
+  claim result == places.filter(place => not unwanted.has(place))
+
+  places.filter(place => not unwanted.has(place))
+}
+
 // Bold text that's printed a letter at a time reads as "BBoobb", so it's also read without its
 // repeats. The whole text is still read too, since the letters of a ligature may share one box.
 fn readings_of(page: Page) -> List<Reading> {
+  claim result.size == if repeats(page).is_empty() { 1 } else { 2 }
+  claim are_clusters_of(result[0].clusters, page, page.places())
+  claim if result.size == 2 {
+    are_clusters_of(result[1].clusters, page, leave_out(page.places(), repeats(page)))
+  }
+
   places = page.places()
   repeated = repeats(page)
   var readings: List<Reading> = [Reading(page, places)]
-  if not repeated.is_empty() {
-    readings.push(Reading(page, places.filter(place => not repeated.has(place))))
-  }
+  if not repeated.is_empty() { readings.push(Reading(page, leave_out(places, repeated))) }
 
   readings
 }
 
+spec fn is_in_text(place: Place, text: Str, readings: [Reading]) -> Bool {
+  opaque
+
+  Query.of(text) is some(query) and any reading in readings { reading.finds(query, place) }
+}
+
 fn text_places(readings: [Reading], text: Str) -> Set<Place> {
-  claim if succeeds { not result.is_empty() }
+  claim succeeds == any place: Place { is_in_text(place, text, readings) }
+  claim if succeeds {
+    every place: Place { result.has(place) == is_in_text(place, text, readings) }
+  }
 
   query = Query.of(text) else fail Problem.blank
   var found = Set<Place>()
-  for reading in readings { found.add_all(reading.matches(query)) }
+  for at, reading in readings {
+    invariant every place: Place {
+      found.has(place) == any done in readings[..at] { done.finds(query, place) }
+    }
+
+    found.add_all(reading.matches(query))
+  }
+
+  prove every place: Place { found.has(place) == is_in_text(place, text, readings) }
   if found.is_empty() { fail Problem.not_found }
+  prove found.has(found.items()[0].key)
   found
 }
 
-pub fn withheld_places(page: Page) -> Set<Place> {
-  // No passage is skipped, and all that each one names is withheld.
-  claim if succeeds { span_places never failed and text_places never failed }
-  claim if succeeds {
-    span_places.calls.size + text_places.calls.size == page.withhold.size
+spec fn is_found(passage: Passage, page: Page, readings: [Reading]) -> Bool {
+  match passage {
+    :span(span) => is_on_page(span, page)
+    :text(text) => any place: Place { is_in_text(place, text, readings) }
   }
+}
 
+spec fn is_named(place: Place, passages: [Passage], readings: [Reading]) -> Bool {
+  any passage in passages {
+    match passage {
+      :span(span) => is_in_span(place, span)
+      :text(text) => is_in_text(place, text, readings)
+    }
+  }
+}
+
+fn named_places(page: Page, readings: [Reading]) -> Set<Place> {
+  claim succeeds == every passage in page.withhold { is_found(passage, page, readings) }
   claim if succeeds {
-    every span_places returned found {
-      every place in found { result.has(place) }
+    every place: Place {
+      result.has(place) == is_named(place, page.withhold, readings)
     }
   }
 
-  claim if succeeds {
-    every text_places returned found {
-      every place in found { result.has(place) }
-    }
-  }
-
-  readings = readings_of(page)
-  var withheld = Set<Place>()
+  var named = Set<Place>()
   for index, passage in page.withhold {
-    invariant every span_places returned found {
-      every place in found { withheld.has(place) }
-    }
-
-    invariant every text_places returned found {
-      every place in found { withheld.has(place) }
+    invariant every done in page.withhold[..index] { is_found(done, page, readings) }
+    invariant every place: Place {
+      named.has(place) == is_named(place, page.withhold[..index], readings)
     }
 
     found = match passage {
@@ -94,8 +127,30 @@ pub fn withheld_places(page: Page) -> Set<Place> {
       fail BadPassage { index, problem }
     }
 
-    withheld.add_all(found)
+    named.add_all(found)
   }
 
-  with_copies(page, withheld)
+  named
+}
+
+// The places include all that the passages name, and every copy of any of them.
+spec fn is_enough(places: Set<Place>, page: Page, readings: [Reading]) -> Bool {
+  has_its_copies(page, places) and every place: Place {
+    if is_named(place, page.withhold, readings) { places.has(place) }
+  }
+}
+
+pub fn withheld_places(page: Page) -> Set<Place> {
+  // It's refused just when some passage isn't found.
+  claim succeeds == every passage in page.withhold { is_found(passage, page, readings_of(page)) }
+
+  // All that has to be withheld is, and nothing else.
+  claim if succeeds { is_enough(result, page, readings_of(page)) }
+  claim if succeeds {
+    every other: Set<Place> {
+      if is_enough(other, page, readings_of(page)) { other.has_all(result) }
+    }
+  }
+
+  with_copies(page, named_places(page, readings_of(page)))
 }

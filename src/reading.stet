@@ -8,6 +8,8 @@ pub data Query { letters: List<Char>, keeps_dashes: Bool } where not letters.is_
 // Dashes are skipped like spaces, to find a name that's hyphenated at the end of a line, or a
 // number that's grouped another way. But a dash at either end, as in "-500", has to be removed too.
 pub fn Query.of(passage: Str) -> Query? {
+  claim if result is some(query) { spelling(passage, query.keeps_dashes) == query.letters }
+
   dashed = try spelling(passage, keeps_dashes: true)
   keeps_dashes = dashed.first() == '-' or dashed.last() == '-'
   Query { letters: try spelling(passage, keeps_dashes), keeps_dashes }
