@@ -5,9 +5,7 @@ import system
 import ./masked
 import ./page
 import ./passages
-import ./proposals { propose }
-import ./report
-import ./survey { survey }
+import ./review { review }
 
 // Nothing is saved unless every passage was found, and never over the original.
 claim before io.save(path, _, _) {
@@ -50,16 +48,16 @@ fn run(options: Options) -> Bool {
     fail Failure.refused("--cleaned would overwrite the original page")
   }
 
-  findings = survey(safe)
-  proposals = propose(findings)
-  cleaned = safe.cleaned(proposals.map(proposal => proposal.written()))
-  io.save(options.cleaned.path(), cleaned.encode()) catch e { fail Failure.write_failed("{e}") }
+  outcome = review(safe)
+  io.save(options.cleaned.path(), outcome.cleaned.encode()) catch e {
+    fail Failure.write_failed("{e}")
+  }
 
-  io.write_stdout(report.write(findings, proposals)) catch e {
+  io.write_stdout(outcome.report) catch e {
     fail Failure.write_failed("the report is incomplete: {e}")
   }
 
-  report.passes(findings)
+  outcome.passes
 }
 
 fn complain(exit_code: u8, message: Str) -> u8 {

@@ -44,7 +44,7 @@ fn mask_block(content: Block, block: Size, withheld: Set<Place>) -> MaskedBlock 
 pub fn Masked.cleaned(self, proposed: [Proposed]) -> Page {
   claim result.withhold.is_empty()
     and result.blackouts == @blackouts
-    and result.proposed == proposed
+    and identical(result.proposed, proposed)
   claim result.blocks.size == @blocks.size
   claim every block, content in @blocks {
     result.blocks[block].frame == content.frame

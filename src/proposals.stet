@@ -10,12 +10,15 @@ part proofs/proposals
 // A rectangle, and the first and last characters that it's for.
 pub data Run { frame: Frame, box: Rect, first: Place, last: Place }
 
+pub spec fn is_within(inner: Rect, outer: Rect) -> Bool {
+  outer.left <= inner.left
+    and inner.right <= outer.right
+    and outer.top <= inner.top
+    and inner.bottom <= outer.bottom
+}
+
 pub spec fn Run.hides(self, character: Shape) -> Bool {
-  @frame == character.frame
-    and @box.left <= character.box.left
-    and character.box.right <= @box.right
-    and @box.top <= character.box.top
-    and character.box.bottom <= @box.bottom
+  @frame == character.frame and is_within(character.box, @box)
 }
 
 // The run is for this character, which is withheld.
@@ -152,34 +155,43 @@ fn runs(block: [Finding]) -> List<Run> {
   found
 }
 
-// The character is innocent text, and its box has a point in common with the rectangle.
-pub spec fn is_touched(finding: Finding, frame: Frame, box: Rect) -> Bool {
-  is_innocent(finding.text) and any point: Point {
-    is_on(frame, box, point) and is_on(finding.shape.frame, finding.shape.box, point)
+// The two boxes have a point in common.
+pub spec fn do_touch(frame: Frame, box: Rect, other_frame: Frame, other_box: Rect) -> Bool {
+  opaque
+
+  any point: Point {
+    is_on(frame, box, point) and is_on(other_frame, other_box, point)
   }
+}
+
+pub spec fn is_touched(finding: Finding, frame: Frame, box: Rect) -> Bool {
+  is_innocent(finding.text) and do_touch(frame, box, finding.shape.frame, finding.shape.box)
 }
 
 // A character that a rectangle touches. If it isn't overlapped, only their edges meet.
 pub data Contact { place: Place, text: Text, is_overlapped: Bool }
 
-fn contacts(run: Run, blocks: [List<Finding>]) -> List<Contact> {
-  claim every block in blocks {
-    every finding in block {
-      if is_touched(finding, run.frame, run.box) {
-        any contact in result { contact.place == finding.place }
-      }
+fn contacts_in(block: [Finding], shape: Shape) -> List<Contact> {
+  claim every finding in block {
+    if is_touched(finding, shape.frame, shape.box) {
+      any contact in result { contact.place == finding.place }
     }
   }
 
-  shape = Shape(run.frame, run.box)
   var found = List<Contact>()
-  for block in blocks {
-    for finding in block {
-      if shape.touches(finding.shape) and finding.is_innocent_text() {
-        text = finding.text else panic("innocent text isn't withheld")
-        is_overlapped = shape.overlap(finding.shape) is not none
-        found.push(Contact { place: finding.place, text, is_overlapped })
+  for index, finding in block {
+    invariant every done in block[..index] {
+      if is_touched(done, shape.frame, shape.box) {
+        any contact in found { contact.place == done.place }
       }
+    }
+
+    is_met = shape.touches(finding.shape)
+    prove if is_touched(finding, shape.frame, shape.box) { is_met }
+    if is_met and finding.is_innocent_text() {
+      text = finding.text else panic("innocent text isn't withheld")
+      is_overlapped = shape.overlap(finding.shape) is not none
+      found.push(Contact { place: finding.place, text, is_overlapped })
     }
   }
 
@@ -191,6 +203,8 @@ pub data Proposal { run: Run, contacts: List<Contact> }
 pub fn Proposal.is_flagged(self) -> Bool { not @contacts.is_empty() }
 
 pub spec fn Proposal.lists_all_contacts(self, blocks: [List<Finding>]) -> Bool {
+  opaque
+
   every block in blocks {
     every finding in block {
       if is_touched(finding, @run.frame, @run.box) {
@@ -198,6 +212,13 @@ pub spec fn Proposal.lists_all_contacts(self, blocks: [List<Finding>]) -> Bool {
       }
     }
   }
+}
+
+fn Proposal.new(run: Run, blocks: [List<Finding>]) -> Proposal {
+  claim identical(result.run, run) and result.lists_all_contacts(blocks)
+
+  shape = Shape(run.frame, run.box)
+  Proposal { run, contacts: blocks.flat_map(block => contacts_in(block, shape)) }
 }
 
 // The form that the cleaned page has.
@@ -226,7 +247,7 @@ fn propose_for(block: [Finding], blocks: [List<Finding>]) -> List<Proposal> {
     invariant proposals.size == index and every at, done in proposals { done.run == all_runs[at] }
     invariant every done in proposals { done.lists_all_contacts(blocks) }
 
-    proposals.push(Proposal { run, contacts: contacts(run, blocks) })
+    proposals.push(Proposal(run, blocks))
   }
 
   proposals

@@ -72,7 +72,7 @@ fn lay_out(blackouts: [Blackout]) -> List<Patch> {
   patches
 }
 
-spec fn describes(
+pub spec fn describes(
   findings: [Finding],
   block: Int,
   content: MaskedBlock,
