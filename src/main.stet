@@ -13,7 +13,32 @@ claim before io.save(path, _, _) {
     and any read_masked(original) returned _ { io.is_same_file(original, path) returned false }
 }
 
+// What's saved and what's printed are the review of the page that the command line names, with the
+// withheld characters masked. The report only follows a save that worked.
+claim before io.save(path, contents, _) {
+  any cli.read<Options>(_, _, _, _, _) returned options {
+    path == options.cleaned.path() and any review(safe) returned outcome {
+      is_masked_from(options.page.path(), safe) and contents == outcome.cleaned.encode().bytes
+    }
+  }
+}
+
+claim before io.write_stdout(printed) {
+  io.save returned _ and any review(_) returned outcome { printed == outcome.report.bytes }
+}
+
 claim never uses files except [io.read, io.is_same_file, io.save]
+claim never uses Stdout except [cli.read, cli.report, io.write_stdout]
+
+spec fn is_masked_from(path: Path, safe: masked.Masked) -> Bool {
+  any io.read(from, _) returned source {
+    from == path and any page.read(parsed) returned original {
+      parsed == source and any passages.withheld_places(searched) returned withheld {
+        searched == original and safe.is_from(original, withheld)
+      }
+    }
+  }
+}
 
 // Checks that a page's blackouts hide what should be withheld.
 data Options {
@@ -65,6 +90,22 @@ fn complain(exit_code: u8, message: Str) -> u8 {
 }
 
 fn main() -> u8 {
+  claim review.review.calls.size <= 1
+    and io.save.calls.size <= 1
+    and io.write_stdout.calls.size <= 1
+
+  // Once the command line is accepted, 0 and 1 mean that both outputs were written, and give the
+  // review's verdict. With 2, nothing was written.
+  claim if cli.read<Options> returned _ {
+    result <= 3 and (result <= 1) == (io.write_stdout returned _)
+  }
+
+  claim if result <= 1 {
+    every review(_) returned outcome { (result == 0) == outcome.passes }
+  }
+
+  claim if result == 2 { not io.save called and not io.write_stdout called }
+
   options = cli.read<Options>("blackboxes") catch e { return cli.report(e) }
   passes = run(options) catch failure {
     return match failure {

@@ -88,6 +88,13 @@ test "nothing is written if a passage is missing, and the passage isn't quoted" 
   })
 }
 
+test "a run that's refused leaves an earlier cleaned page as it was" with scenarios {
+  with_page(each(letter("Anne").encode(), "[]"), () => {
+    write_file("clean.json", "earlier")
+    expect run_command(command).exit_code == 2 and read_file("clean.json") == "earlier"
+  })
+}
+
 test "the original is never overwritten" with scenarios {
   with_page(letter().encode(), () => {
     expect run_command("page.json --cleaned ./page.json")

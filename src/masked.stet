@@ -7,18 +7,21 @@ pub data Cell { text: Text?, box: Rect }
 pub data MaskedBlock { frame: Frame, cells: List<Cell> }
 pub data Masked { blocks: List<MaskedBlock>, blackouts: List<Blackout> }
 
+// It has all that the page has, except for the passages and the text of the withheld characters.
+pub spec fn Masked.is_from(self, page: Page, withheld: Set<Place>) -> Bool {
+  @blackouts == page.blackouts
+    and @blocks.size == page.blocks.size
+    and every block, content in page.blocks {
+      @blocks[block].frame == content.frame
+        and @blocks[block].cells.size == content.characters.size
+        and every index, character in content.characters {
+          is_masking(@blocks[block].cells[index], character, withheld.has(Place { block, index }))
+        }
+    }
+}
+
 pub fn mask(page: Page, withheld: Set<Place>) -> Masked {
-  claim result.blackouts == page.blackouts and result.blocks.size == page.blocks.size
-  claim every block, content in page.blocks {
-    result.blocks[block].frame == content.frame
-      and result.blocks[block].cells.size == content.characters.size
-      and every index, character in content.characters {
-        is_masking(result.blocks[block].cells[index], character, withheld.has(Place {
-          block,
-          index,
-        }))
-      }
-  }
+  claim result.is_from(page, withheld)
 
   blocks =
     List.filled_by(page.blocks.size, block => mask_block(page.blocks[block], block, withheld))

@@ -96,6 +96,8 @@ pub Rect is StandIn {
 pub data Malformed { message: Text }
 
 pub fn read(source: [u8]) -> Page {
+  claim if succeeds { json.decode_strict<Page>(source) == result }
+
   json.decode_strict<Page>(source) catch e {
     path = e.logged_path()
     fail Malformed { message: if path.is_empty() { "{e.reason}" } else { "{path}: {e.reason}" } }

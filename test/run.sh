@@ -29,5 +29,10 @@ expect_text err overwrite
 expect_exit 2 "$PROGRAM" missing --cleaned clean.json
 expect_text err 'no such file or folder'
 
+if [ -w /dev/full ]; then
+  expect_exit 3 sh -c '"$PROGRAM" empty.json --cleaned clean.json > /dev/full'
+  expect_text err 'the report is incomplete'
+fi
+
 expect_exit 0 "$PROGRAM" --help
 expect_text out usage
