@@ -97,3 +97,61 @@ test "the flags name just the neighbors that reach a rectangle" (offsets: List<(
   expect report.ends_with("Proposed rectangles:\n{expected}")
   expect report.contains("(1 flagged)") == expected.contains("FLAGGED")
 }
+
+// What's drawn over one character, and how the report words that for secret and for innocent text.
+table Drawing | withheld_line: Str             | innocent_line: Str {
+  nothing     | " all shows, with no blackout" | ""
+  tint        | " all shows through a blackout that isn't opaque" | "is under a blackout that isn't opaque"
+  top_half    | " 50% shows"                   | "is 50% hidden"
+  whole       | ""                             | "is hidden"
+}
+
+table Role | text: Str {
+  secret   | "#"
+  innocent | "a"
+  space    | " "
+}
+
+fn blackout_over(index: Int, drawing: Drawing) -> Blackout? {
+  left = Points(6 * index)
+  match drawing {
+    :nothing => none
+    :tint => Blackout { box: rect(left, 0, left + 6, 10), opacity: 0.5 }
+    :top_half => Blackout { box: rect(left, 0, left + 6, 5) }
+    :whole => Blackout { box: rect(left, 0, left + 6, 10) }
+  }
+}
+
+// What the lines under a title say about a character, counted from 1.
+fn said_about(number: Int, title: Str, report: Str) -> List<Text> {
+  part = report.split_text("\n\n").first_where(part => part.starts_with(title)) else return []
+  part.lines()[1..].filter_map(entry => {
+    (range, said) = entry.cut(':')
+    (first, last) = (try range.words().last()).cut('-')
+    if try first.to_int() <= number <= try (last else first).to_int() {
+      "{said else ""}"
+    } else {
+      none
+    }
+  })
+}
+
+test "each exposed, covered or obscured character is listed once, and no other" (
+  cells: List<(Role, Drawing)>,
+) {
+  text = cells.map(cell => cell.0.text).join("")
+  blackouts =
+    List.filled_by(cells.size, at => blackout_over(at, cells[at].1)).filter_map(drawn => drawn)
+  report = report_for([line(text)], blackouts)
+  for at, (role, drawing) in cells {
+    exposed = said_about(at + 1, "Withheld but exposed", report)
+    expect exposed.size == Int(role is :secret and drawing is not :whole)
+    expect exposed.all(said => said.starts_with(drawing.withheld_line))
+    expect said_about(at + 1, "Covered", report).size == Int(role is :secret and drawing is :whole)
+
+    // A space may be quoted along with the innocent text on both sides of it.
+    obscured = said_about(at + 1, "Innocent but obscured", report)
+    expect role is :space or obscured.size == Int(role is :innocent and drawing is not :nothing)
+    expect obscured.all(said => said.ends_with(drawing.innocent_line))
+  }
+}

@@ -1,3 +1,4 @@
+import math
 import ./samples { rect }
 
 fn upright(box: Rect) -> Shape { Shape(Frame {}, box) }
@@ -5,6 +6,16 @@ fn upright(box: Rect) -> Shape { Shape(Frame {}, box) }
 test "a frame turns clockwise about its origin" {
   turned = Shape(Frame { x: 100, y: 50, angle: each(Angle(90), -270) }, rect(0, 0, 30, 10))
   expect turned.bounds == upright(rect(90, 50, 100, 80)).bounds
+}
+
+// The proofs take an angle's direction as given, and assume that finding it doesn't panic.
+test "every angle in a quarter turn has a direction, to nine places" {
+  for units in 0..=Degrees(90).units {
+    Direction { cos, sin } = direction(Degrees.units(units))
+    radians = F64(units) * math.pi / 1_800_000.0
+    expect (F64(cos) - radians.cos() * 1e9).abs() < 0.501
+      and (F64(sin) - radians.sin() * 1e9).abs() < 0.501
+  }
 }
 
 test "a box's corners are where trigonometry puts them" (frame: Frame, box: Rect) {
