@@ -90,16 +90,12 @@ fn Lookalikes.new(page: Page, named: Set<Place>) -> Lookalikes {
   Lookalikes { by_text }
 }
 
-fn Lookalikes.copies_of(
-  self,
-  page: Page,
-  original: Place,
-  named: ProofOnly<Set<Place>>,
-) -> List<Place> {
-  proved require @are_for(page, named) and page.has(original)
+// The copies of a character that aren't withheld yet.
+fn Lookalikes.new_copies(self, page: Page, original: Place, withheld: Set<Place>) -> List<Place> {
+  proved require @are_for(page, withheld) and page.has(original)
   claim every other in result { is_copy(page, original, other) }
   claim every other: Place {
-    if is_copy(page, original, other) { named.has(other) or result.has(other) }
+    if is_copy(page, original, other) { withheld.has(other) or result.has(other) }
   }
 
   shape = Printing(page, original).shape
@@ -108,8 +104,11 @@ fn Lookalikes.copies_of(
   for at, other in printings {
     invariant every place in found { is_copy(page, original, place) }
     invariant every done in printings[..at] {
-      if is_copy(page, original, done.place) { found.has(done.place) }
+      if is_copy(page, original, done.place) { withheld.has(done.place) or found.has(done.place) }
     }
+
+    // Most are far away, and that's quicker to see than whether they're withheld.
+    if shape.is_near(other.shape) and withheld.has(other.place) { continue }
 
     is_same = common_spot(shape, other.shape) is not none
     prove @are_on(page)
@@ -138,6 +137,7 @@ pub fn with_copies(page: Page, named: Set<Place>) -> Set<Place> {
   lookalikes = Lookalikes(page, named)
   var withheld = named, pending = named.keys()
   while pending.pop() is some(original) {
+    invariant lookalikes.are_for(page, withheld)
     invariant withheld.has_all(named)
       and every place in pending { withheld.has(place) and page.has(place) }
     invariant every place in withheld {
@@ -152,8 +152,7 @@ pub fn with_copies(page: Page, named: Set<Place>) -> Set<Place> {
       }
     }
 
-    unseen = lookalikes.copies_of(page, original, proof_only(named))
-      .filter(other => not withheld.has(other))
+    unseen = lookalikes.new_copies(page, original, withheld)
     prove withheld.has(original)
     prove every enough: Set<Place> {
       if enough.has(original) and has_its_copies(page, enough) {
