@@ -102,7 +102,6 @@ fn Lookalikes.new_copies(self, page: Page, original: Place, withheld: Set<Place>
   var found = List<Place>()
   printings = @by_text[page.text_at(original)]
   for at, other in printings {
-    invariant every place in found { is_copy(page, original, place) }
     invariant every done in printings[..at] {
       if is_copy(page, original, done.place) { withheld.has(done.place) or found.has(done.place) }
     }
@@ -111,13 +110,7 @@ fn Lookalikes.new_copies(self, page: Page, original: Place, withheld: Set<Place>
     if shape.is_near(other.shape) and withheld.has(other.place) { continue }
 
     is_same = common_spot(shape, other.shape) is not none
-    prove @are_on(page)
-    prove page.has(other.place) and page.text_at(other.place) == page.text_at(original)
-    prove shape_at(page, other.place) is some(b) and identical(other.shape, b)
-    prove is_same == is_copy(page, original, other.place) by {
-      unfold is_copy(page, original, other.place)
-    }
-
+    prove is_same == is_copy(page, original, other.place)
     if is_same { found.push(other.place) }
   }
 
@@ -140,6 +133,8 @@ pub fn with_copies(page: Page, named: Set<Place>) -> Set<Place> {
     invariant lookalikes.are_for(page, withheld)
     invariant withheld.has_all(named)
       and every place in pending { withheld.has(place) and page.has(place) }
+
+    // Each withheld character is still to be looked at, or has had its copies withheld.
     invariant every place in withheld {
       pending.has(place) or every other: Place {
         if is_copy(page, place, other) { withheld.has(other) }

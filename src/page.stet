@@ -54,8 +54,6 @@ pub fn Page.places(self) -> List<Place> {
 
   var places = List<Place>()
   for block, content in @blocks {
-    invariant every place: Place { places.has(place) == (@has(place) and place.block < block) }
-
     for index in 0..content.characters.size {
       invariant every place: Place {
         places.has(place) == (@has(place) and place.is_before(Place { block, index }))

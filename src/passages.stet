@@ -83,9 +83,7 @@ fn text_places(readings: [Reading], text: Str) -> Set<Place> {
     found.add_all(reading.matches(query))
   }
 
-  prove every place: Place { found.has(place) == is_in_text(place, text, readings) }
   if found.is_empty() { fail Problem.not_found }
-  prove found.has(found.items()[0].key)
   found
 }
 
@@ -115,7 +113,6 @@ fn named_places(page: Page, readings: [Reading]) -> Set<Place> {
 
   var named = Set<Place>()
   for index, passage in page.withhold {
-    invariant every done in page.withhold[..index] { is_found(done, page, readings) }
     invariant every place: Place {
       named.has(place) == is_named(place, page.withhold[..index], readings)
     }

@@ -145,7 +145,6 @@ fn runs(block: [Finding]) -> List<Run> {
       proof extending_keeps_tidy(run, block, index)
       found[found.size - 1] = run.extended_to(finding)
     } else {
-      proof one_character_is_tidy(block, index)
       found.push(Run(finding))
     }
 
@@ -179,16 +178,8 @@ fn contacts_in(block: [Finding], shape: Shape) -> List<Contact> {
   }
 
   var found = List<Contact>()
-  for index, finding in block {
-    invariant every done in block[..index] {
-      if is_touched(done, shape.frame, shape.box) {
-        any contact in found { contact.place == done.place }
-      }
-    }
-
-    is_met = shape.touches(finding.shape)
-    prove if is_touched(finding, shape.frame, shape.box) { is_met }
-    if is_met and finding.is_innocent_text() {
+  for finding in block {
+    if shape.touches(finding.shape) and finding.is_innocent_text() {
       text = finding.text else panic("innocent text isn't withheld")
       is_overlapped = shape.overlap(finding.shape) is not none
       found.push(Contact { place: finding.place, text, is_overlapped })
@@ -274,17 +265,6 @@ pub fn propose(blocks: [List<Finding>]) -> List<Proposal> {
   claim every proposal in result { proposal.lists_all_contacts(blocks) }
 
   var proposals = List<Proposal>()
-  for index, block in blocks {
-    invariant every done in blocks[..index] {
-      every finding in done {
-        if finding.text is none {
-          any proposal in proposals { proposal.run.hides(finding.shape) }
-        }
-      }
-    }
-
-    proposals.append(propose_for(block, blocks))
-  }
-
+  for block in blocks { proposals.append(propose_for(block, blocks)) }
   proposals
 }

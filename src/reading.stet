@@ -72,9 +72,7 @@ fn Spelled.new(clusters: [Cluster], keeps_dashes: Bool) -> Spelled {
   claim result.spells(clusters, keeps_dashes)
 
   var letters = List<Char>(), starts: List<Size> = [0]
-  for at, cluster in clusters {
-    invariant Spelled { letters, starts }.spells(clusters[..at], keeps_dashes)
-
+  for cluster in clusters {
     letters.append(spelling(cluster.text, keeps_dashes) else [])
     starts.push(letters.size)
   }
