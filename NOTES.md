@@ -10,6 +10,8 @@
   A blackout may hide something that isn't text, such as a signature, so a person has to decide.
 - **Should innocent text under a blackout be removed?** It isn't. It stays in the cleaned page, and
   the report quotes it, so that staff can see if it's a passage that they forgot to list.
+- **Should a passage match text that has lost its accents?** It doesn't, so withholding "Müller"
+  leaves "MULLER" and "MUELLER" in the cleaned page. List each spelling as a passage.
 
 ## Rules that must always hold
 1. A character is called covered only when opaque blackouts together hide its entire box.
@@ -19,6 +21,7 @@
 5. Cleaning loses nothing else: every other character, and every blackout, stays as it was.
 6. If a passage can't be found, nothing is written, so a typing slip can't release a secret.
 7. The original page is never overwritten.
+8. A page passes only if every withheld character is covered, and no innocent text is obscured.
 
 ## Other rules that a user would notice
 - Matching treats a ligature as its letters, curly quotes as straight ones, and all dashes alike.

@@ -75,24 +75,45 @@ frame and box into `blackouts`. The gaps still show where text was removed, and 
 ## What's proved, and what's only tested
 
 Proved, for any run that finishes:
-- A character is found to be covered only if every point inside its box is under an opaque
-  blackout. For one that's partly covered, no point that shows is left out.
-- The cleaned page has none of the characters that were marked as withheld, and all the others, in
-  order and unchanged. It keeps the frames and blackouts, and its JSON reads back as the same page.
-- The copy of the page that the report is made from has no text for those characters.
-- Every withheld character is wholly inside a proposed rectangle, and a rectangle is flagged if it
-  has any point in common with the box of innocent text.
-- Nothing is saved unless every passage was found, and the program saw that the output isn't the
-  original.
+- **What's withheld.** The text that's searched is the page's own, whole and in order. The withheld
+  characters are those of every occurrence (with any accents that follow) and every span, their
+  copies, the copies of those, and no others. Nothing is saved unless every passage was found, and
+  the search fails only if one isn't there.
+- **What's saved.** The cleaned page is the page that was read, without its passages and withheld
+  characters. It has all the others, in order and unchanged, and the frames and blackouts. Its JSON
+  reads back as the same page. It's saved only where `--cleaned` says, and only after the program
+  saw that this isn't the original.
+- **What's printed.** The report is made from a copy of that same page that has no text for the
+  withheld characters. Apart from the help, nothing else goes to standard output.
+- **Cover.** A character is found to be covered only if every point inside its box is under an
+  opaque blackout, and to be bare only if no blackout with any opacity overlaps it. For one that's
+  partly covered, no point that shows is left out of the pieces that are measured.
+- **The verdict.** PASS means that every withheld character is covered, and that no blackout with
+  any opacity overlaps innocent text. Apart from the help, exit codes 0 and 1 mean that both outputs
+  were written, and agree with the report's first line. With 2, neither was written.
+- **Proposals.** Every withheld character is wholly inside a proposed rectangle. A rectangle is for
+  a run of them in one block, with no innocent text listed between them. It has no margin, no level
+  line across it passes between its characters, and no gap in it is wider than it's high.
+- **Flags.** A rectangle that has any point in common with the box of innocent text is flagged in
+  the cleaned page, and has a FLAGGED line under it in the report.
 
-Only tested:
-- Turning an angle into a direction, which the proofs take as given. It's rounded to nine places,
-  and exact for quarter turns. No other rounding affects what's covered or flagged.
-- Finding the characters that a text passage names, and telling innocent text from spaces.
-- That there are no false alarms, and that the percentages and positions are right. These are
-  compared with separate, plain geometry on random pages.
-- Passing each step's result to the next, and the report's wording. One test checks that all the
-  output stays the same when the secret changes.
+The proofs take these as given, and they're only tested:
+- Turning an angle into a direction. It's rounded to nine places, and exact for quarter turns. No
+  other rounding affects whether a box is covered or touched.
+- Which spellings count as the same: case, ligatures, accents, spaces and dashes. The search is
+  compared with a model on random text that has all of them.
+- Measuring whether two characters share more than half of each box, which makes one a copy. It's
+  done in floating point.
+- Picking the repeats to leave out, when text that's printed twice is searched again without them.
 
-A page of 100,000 characters and 5,000 blackouts takes about a second. The time grows with the
+Also only tested:
+- That there are no false alarms, so a good page is accepted and passes, and a clear rectangle isn't
+  flagged. That, and the percentages and positions, are compared with separate, plain geometry on
+  random pages, as are the counts and the exit code.
+- Exactly where one proposed rectangle ends and the next begins.
+- The rest of the report: that it lists each exposed, covered and obscured character, which text a
+  flag names, and all the wording.
+- That error messages quote no values from the page, and that a failed save leaves no partial file.
+
+A page of 100,000 characters and 5,000 blackouts takes under a second. The time grows with the
 product of the two.
