@@ -106,6 +106,11 @@ test "a passage is still found if two of its letters share a box" {
   expect kept_of("Jeff.", "01223", "Jeff") == "."
 }
 
+test "a passage is found if it's printed twice, and two of its letters share a box" {
+  expect kept_of("Jeff,JJeeffff.", "01223445566667", "Jeff") == ",."
+  expect kept_of("Jeff BBoobb.", "012234455667", "Jeff Bob") == "."
+}
+
 type Letter = a | b
 type Word = List<Letter> where 1 <= it.size <= 3
 type Letters = List<Letter> where it.size <= 30
