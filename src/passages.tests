@@ -111,6 +111,82 @@ test "a passage is found if it's printed twice, and two of its letters share a b
   expect kept_of("Jeff BBoobb.", "012234455667", "Jeff Bob") == "."
 }
 
+// A ligature's letters are listed as characters with one box, or else as one character.
+table Ligature | texts: Str {
+  ff           | "f f"
+  ffi          | "f f i"
+  tt           | "t t"
+  ft           | "f t"
+  single       | "\u{fb00}"
+}
+
+type Lone = a | f | t
+type Times = Int where 1 <= it <= 3
+data Syllable { before: Ligature?, letter: Lone }
+type Syllables = List<Syllable> where 1 <= it.size <= 2
+
+// Each word is printed in its own way, and so is the space after it.
+data PrintedWord {
+  syllables: Syllables,
+  ending: Ligature?,
+  times: Times,
+  space_times: Times,
+  is_shifted: Bool,
+  is_glyph_at_a_time: Bool,
+}
+
+type PrintedLine = List<PrintedWord> where 1 <= it.size <= 4
+
+// The texts in each of the word's columns.
+fn PrintedWord.glyphs(self) -> List<Text> {
+  var glyphs = List<Text>()
+  for syllable in @syllables {
+    if syllable.before is some(ligature) { glyphs.push(ligature.texts) }
+    glyphs.push(syllable.letter.name)
+  }
+
+  if @ending is some(ligature) { glyphs.push(ligature.texts) }
+  glyphs
+}
+
+fn PrintedWord.block(self, x: Coordinate) -> Block {
+  glyphs = @glyphs()
+  var strokes = List<(Int, Int)>()
+  for time in 0..@times {
+    for column in 0..glyphs.size { strokes.push((column, time)) }
+  }
+
+  if @is_glyph_at_a_time { strokes.sort() }
+  for time in 0..@space_times { strokes.push((glyphs.size, time)) }
+
+  var characters = List<Character>()
+  for (column, time) in strokes {
+    left = Points(6 * column) + Points.units(if @is_shifted { 2500 * time } else { 0 })
+    box = rect(left, 0, left + 6, 10)
+    if glyphs.get(column) is some(glyph) {
+      for text in glyph.words() { characters.push(Character { text, box }) }
+    } else {
+      characters.push(Character { text: " ", box })
+    }
+  }
+
+  Block { frame: Frame { x }, characters }
+}
+
+test "words are withheld as a person reads them, however they're printed" (words: PrintedLine) {
+  blocks = List.filled_by(words.size, at => words[at].block(Points(40 * at)))
+  for first in 0..words.size {
+    for end in first + 1..=words.size {
+      passage = words[first..end].flat_map(word => word.glyphs()).join("")
+      page = Page { blocks, blackouts: [], withhold: [:text(passage)] }
+      withheld = withheld_places(page)
+      for place in page.places() {
+        if first <= place.block < end and page.text_at(place) != " " { expect withheld.has(place) }
+      }
+    }
+  }
+}
+
 type Letter = a | b
 type Word = List<Letter> where 1 <= it.size <= 3
 type Letters = List<Letter> where it.size <= 30
