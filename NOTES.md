@@ -33,7 +33,8 @@
 - If a withheld character is printed twice, the copy is withheld too, and so is a copy of that. A
   copy has the same text, and the two share more than half of each box.
 - A passage is also looked for with the copies left out, so "Bob" is found in bold text that's
-  printed as "BBoobb".
+  printed as "BBoobb". A letter that's printed at least twice as often as those beside it is also
+  read as a double letter, since the "ff" in a bold "Jeff" may be a ligature with one box.
 - White space isn't innocent text, so covering or touching it isn't reported. A character whose
   text is empty is innocent text.
 - Innocent text counts as obscured under any blackout whose opacity is above 0.

@@ -105,6 +105,7 @@ The proofs take these as given, and they're only tested:
 - Measuring whether two characters share more than half of each box, which makes one a copy. It's
   done in floating point.
 - Picking the repeats to leave out, when text that's printed twice is searched again without them.
+  That's tried on random words with ligatures, printed up to three times.
 
 Also only tested:
 - That there are no false alarms, so a good page is accepted and passes, and a clear rectangle isn't

@@ -162,9 +162,9 @@ pub fn with_copies(page: Page, named: Set<Place>) -> Set<Place> {
   withheld
 }
 
-// The characters that are copies of earlier ones.
-pub fn repeats(page: Page) -> Set<Place> {
-  var found = Set<Place>()
+// The characters that are copies of earlier ones, each with one that it's a copy of.
+pub fn repeats(page: Page) -> Map<Place, Place> {
+  var found = Map<Place, Place>()
   for _, places in page.places().group_by(place => page.text_at(place)) {
     // Going down the page, each printing is only compared with those that are level with it.
     var printings = places.map(place => Printing(page, place))
@@ -174,9 +174,14 @@ pub fn repeats(page: Page) -> Set<Place> {
         if lower.shape.top() > upper.shape.bottom() { break }
         if not upper.shape.is_near(lower.shape) { continue }
 
-        later = if upper.place.is_before(lower.place) { lower.place } else { upper.place }
+        (earlier, later) = if upper.place.is_before(lower.place) {
+          (upper.place, lower.place)
+        } else {
+          (lower.place, upper.place)
+        }
+
         if not found.has(later) and common_spot(upper.shape, lower.shape) is not none {
-          found.add(later)
+          found[later] = earlier
         }
       }
     }

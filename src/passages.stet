@@ -1,5 +1,6 @@
 // Finds the characters that a page's passages name.
-import ./copies { has_its_copies, repeats, with_copies }
+import ./copies { has_its_copies, with_copies }
+import ./overprint { omissions }
 import ./page { Page, Passage, Place, Span }
 import ./reading { Query, Reading, are_clusters_of }
 
@@ -44,19 +45,18 @@ fn leave_out(places: [Place], unwanted: Set<Place>) -> List<Place> {
   places.filter(place => not unwanted.has(place))
 }
 
-// Bold text that's printed a letter at a time reads as "BBoobb", so it's also read without its
-// repeats. The whole text is still read too, since the letters of a ligature may share one box.
+// Text that's printed twice is also read without its repeats. The whole text is always read, since
+// that's what anyone who has the cleaned page can search.
 fn readings_of(page: Page) -> List<Reading> {
-  claim result.size == if repeats(page).is_empty() { 1 } else { 2 }
+  claim result.size == 1 + omissions(page).size
   claim are_clusters_of(result[0].clusters, page, page.places())
-  claim if result.size == 2 {
-    are_clusters_of(result[1].clusters, page, leave_out(page.places(), repeats(page)))
+  claim every at, omitted in omissions(page) {
+    are_clusters_of(result[at + 1].clusters, page, leave_out(page.places(), omitted))
   }
 
   places = page.places()
-  repeated = repeats(page)
   var readings: List<Reading> = [Reading(page, places)]
-  if not repeated.is_empty() { readings.push(Reading(page, leave_out(places, repeated))) }
+  for omitted in omissions(page) { readings.push(Reading(page, leave_out(places, omitted))) }
 
   readings
 }

@@ -111,6 +111,10 @@ test "a passage is found if it's printed twice, and two of its letters share a b
   expect kept_of("Jeff BBoobb.", "012234455667", "Jeff Bob") == "."
 }
 
+test "one letter that's printed twice needn't be read as a double letter" {
+  expect kept_of("Bob,Boob.", "012345567", "Bob") == ",."
+}
+
 // A ligature's letters are listed as characters with one box, or else as one character.
 table Ligature | texts: Str {
   ff           | "f f"

@@ -1,0 +1,53 @@
+// Bold text that's printed a letter at a time reads as "BBoobb". This works out which characters to
+// leave out, to read it as a person does.
+import ./copies { repeats }
+import ./page { Page, Place }
+import ./spelling { spelling }
+
+// A character and its later copies, in reading order.
+data Stack { places: List<Place>, is_blank: Bool }
+
+fn stacks_of(page: Page, repeated: Map<Place, Place>) -> List<Stack> {
+  var stacks = List<Stack>(), positions = Map<Place, Int>()
+  for place in page.places() {
+    if repeated.get(place) is some(earlier) {
+      positions[place] = positions[earlier]
+      stacks[positions[place]].places.push(place)
+    } else {
+      positions[place] = stacks.size
+      is_blank = spelling(page.text_at(place), keeps_dashes: false) is none
+      stacks.push(Stack { places: [place], is_blank })
+    }
+  }
+
+  stacks
+}
+
+// The two letters of a ligature such as "ff" may share one box, and then the second looks like a
+// copy. But the pair is printed twice as often as the characters beside it.
+fn is_double_letter(stacks: [Stack], at: Int) -> Bool {
+  neighbors = [at - 1, at + 1].filter_map(beside => {
+    stack = try stacks.get(beside)
+    if stack.is_blank { none } else { stack.places.size }
+  })
+
+  neighbors.max() is some(times) and stacks[at].places.size >= 2 * times
+}
+
+// Each set is what to leave out for one more reading of the page. The first has all the repeats,
+// and a second spares the double letters. Both are needed, since one letter that's printed twice
+// looks just like a double letter.
+pub fn omissions(page: Page) -> List<Set<Place>> {
+  repeated = repeats(page)
+  if repeated.is_empty() { return [] }
+
+  stacks = stacks_of(page, repeated)
+  var second_letters = Set<Place>()
+  for at, stack in stacks {
+    if is_double_letter(stacks, at) { second_letters.add(stack.places[1]) }
+  }
+
+  all_repeats = Set.of(repeated.keys())
+  if second_letters.is_empty() { return [all_repeats] }
+  [all_repeats, all_repeats.difference(second_letters)]
+}
