@@ -1,18 +1,75 @@
 #!/usr/bin/env python3
-"""Runs a page of 100,000 characters that has a block for each, as some extractors write it."""
+"""However a large page is laid out, and however much of it is withheld, the work stays in step with
+its size: a run takes only a few times as long as one that withholds nothing from the same page.
+
+This compares processor time, so a slow or busy machine makes no difference.
+"""
 import json
 import os
+import resource
 import subprocess
 
+ROWS = 500
 TEXT = "Paid to 98765432 on the first of March. " * 5
-blocks = [
-    {"frame": {"x": 6 * column, "y": 14 * row}, "characters": [{"text": c, "box": [0, 0, 6, 10]}]}
-    for row in range(500)
-    for column, c in enumerate(TEXT)
-]
-with open("page.json", "w") as file:
-    json.dump({"blocks": blocks, "blackouts": [], "withhold": [{"text": "9876 5432"}]}, file)
+MAX_RATIO = 6
 
-command = [os.environ["PROGRAM"], "page.json", "--cleaned", "clean.json"]
-run = subprocess.run(command, capture_output=True, text=True, timeout=20)
-assert "Proposed rectangles: 20000 (0 flagged)" in run.stdout, run.stderr
+
+def lines(row):
+    characters = [{"text": c, "box": [6 * i, 0, 6 * i + 6, 10]} for i, c in enumerate(TEXT)]
+    return [{"frame": {"y": 14 * row}, "characters": characters}]
+
+
+def turned_lines(row):
+    return [{**lines(row)[0], "frame": {"x": -14 * row, "angle": 90}}]
+
+
+def columns(row):
+    characters = [{"text": c, "box": [0, 10 * i, 10, 10 * i + 10]} for i, c in enumerate(TEXT)]
+    return [{"frame": {"x": -14 * row}, "characters": characters}]
+
+
+def lone_characters(row):
+    return [
+        {"frame": {"x": 6 * i, "y": 14 * row}, "characters": [{"text": c, "box": [0, 0, 6, 10]}]}
+        for i, c in enumerate(TEXT)
+    ]
+
+
+def numbers(_blocks):
+    """Returns the passages, and the number of characters that they name."""
+    return [{"text": "9876 5432"}], 20_000
+
+
+def first_half(blocks):
+    spans = [
+        {"span": {"block": at + 1, "first": 1, "last": len(block["characters"])}}
+        for at, block in enumerate(blocks[: len(blocks) // 2])
+    ]
+    return spans, 50_000
+
+
+def seconds_for(blocks, passages, withheld):
+    """The best of two runs."""
+    with open("page.json", "w") as file:
+        file.write(json.dumps({"blocks": blocks, "blackouts": [], "withhold": passages}))
+    command = [os.environ["PROGRAM"], "page.json", "--cleaned", "clean.json"]
+    used = [sum(resource.getrusage(resource.RUSAGE_CHILDREN)[:2])]
+    for _ in range(2):
+        run = subprocess.run(command, capture_output=True, text=True, timeout=20)
+        assert f"Withheld characters: {withheld} (" in run.stdout, run.stderr
+        assert "(0 flagged)" in run.stdout
+        used.append(sum(resource.getrusage(resource.RUSAGE_CHILDREN)[:2]))
+    return min(after - before for before, after in zip(used, used[1:]))
+
+
+too_slow = []
+for layout in [lines, turned_lines, columns, lone_characters]:
+    blocks = [block for row in range(ROWS) for block in layout(row)]
+    baseline = seconds_for(blocks, [], 0)
+    for choice in [numbers, first_half]:
+        ratio = seconds_for(blocks, *choice(blocks)) / baseline
+        print(f"{layout.__name__}, {choice.__name__}: {ratio:.1f} times {baseline:.2f} s", flush=True)
+        if ratio > MAX_RATIO:
+            too_slow.append((layout.__name__, choice.__name__))
+
+assert not too_slow, too_slow
