@@ -116,5 +116,5 @@ Also only tested:
   flag names, and all the wording.
 - That error messages quote no values from the page, and that a failed save leaves no partial file.
 
-A page of 100,000 characters and 5,000 blackouts takes under a second. The time grows with the
-product of the two.
+A page of 100,000 characters and 5,000 blackouts takes about a second. The time grows with the
+number of characters times the number of blackouts and text passages.

@@ -1,5 +1,6 @@
 // Proposes tidy rectangles to replace the hand-drawn ones: one for each run of withheld characters
 // on a line, turned as its block is.
+import ./nearby { Entry, Index }
 import ./page { Coordinate, Frame, Place, Proposed, Rect }
 import ./region { Point }
 import ./shape { Shape, is_on }
@@ -170,15 +171,48 @@ pub spec fn is_touched(finding: Finding, frame: Frame, box: Rect) -> Bool {
 // A character that a rectangle touches. If it isn't overlapped, only their edges meet.
 pub data Contact { place: Place, text: Text, is_overlapped: Bool }
 
-fn contacts_in(block: [Finding], shape: Shape) -> List<Contact> {
-  claim every finding in block {
+spec fn is_index_of(index: Index, blocks: [List<Finding>]) -> Bool {
+  every block, findings in blocks {
+    every at, finding in findings {
+      index.entries.has(Entry { place: Place { block, index: at }, bounds: finding.shape.bounds })
+    }
+  }
+}
+
+fn index_of(blocks: [List<Finding>]) -> Index {
+  claim is_index_of(result, blocks)
+
+  var entries = List<Entry>()
+  for block, findings in blocks {
+    for index, finding in findings {
+      entries.push(Entry { place: Place { block, index }, bounds: finding.shape.bounds })
+    }
+  }
+
+  Index(entries)
+}
+
+// The findings that a shape might touch.
+fn findings_near(shape: Shape, blocks: [List<Finding>], index: Index) -> List<Finding> {
+  proved require is_index_of(index, blocks)
+  claim every block in blocks {
+    every finding in block {
+      if is_touched(finding, shape.frame, shape.box) { result.has(finding) }
+    }
+  }
+
+  index.near(shape.bounds).map(place => blocks[place.block][place.index])
+}
+
+fn contacts_in(findings: [Finding], shape: Shape) -> List<Contact> {
+  claim every finding in findings {
     if is_touched(finding, shape.frame, shape.box) {
       any contact in result { contact.place == finding.place }
     }
   }
 
   var found = List<Contact>()
-  for finding in block {
+  for finding in findings {
     if shape.touches(finding.shape) and finding.is_innocent_text() {
       text = finding.text else panic("innocent text isn't withheld")
       is_overlapped = shape.overlap(finding.shape) is not none
@@ -205,11 +239,12 @@ pub spec fn Proposal.lists_all_contacts(self, blocks: [List<Finding>]) -> Bool {
   }
 }
 
-fn Proposal.new(run: Run, blocks: [List<Finding>]) -> Proposal {
+fn Proposal.new(run: Run, blocks: [List<Finding>], index: Index) -> Proposal {
+  proved require is_index_of(index, blocks)
   claim identical(result.run, run) and result.lists_all_contacts(blocks)
 
   shape = Shape(run.frame, run.box)
-  Proposal { run, contacts: blocks.flat_map(block => contacts_in(block, shape)) }
+  Proposal { run, contacts: contacts_in(findings_near(shape, blocks, index), shape) }
 }
 
 // The form that the cleaned page has.
@@ -220,8 +255,8 @@ pub fn Proposal.written(self) -> Proposed {
   Proposed { frame: @run.frame, box: @run.box, touches_other_text: @is_flagged() }
 }
 
-fn propose_for(block: [Finding], blocks: [List<Finding>]) -> List<Proposal> {
-  proved require is_numbered(block)
+fn propose_for(block: [Finding], blocks: [List<Finding>], index: Index) -> List<Proposal> {
+  proved require is_numbered(block) and is_index_of(index, blocks)
   claim every finding in block {
     if finding.text is none {
       any proposal in result { proposal.run.hides(finding.shape) }
@@ -232,16 +267,7 @@ fn propose_for(block: [Finding], blocks: [List<Finding>]) -> List<Proposal> {
     proposal.run.is_tidy_in(block) and proposal.lists_all_contacts(blocks)
   }
 
-  all_runs = runs(block)
-  var proposals = List<Proposal>()
-  for index, run in all_runs {
-    invariant proposals.size == index and every at, done in proposals { done.run == all_runs[at] }
-    invariant every done in proposals { done.lists_all_contacts(blocks) }
-
-    proposals.push(Proposal(run, blocks))
-  }
-
-  proposals
+  runs(block).map(run => Proposal(run, blocks, index))
 }
 
 pub fn propose(blocks: [List<Finding>]) -> List<Proposal> {
@@ -264,7 +290,8 @@ pub fn propose(blocks: [List<Finding>]) -> List<Proposal> {
   // A proposal lists all the innocent text that it touches, in any block.
   claim every proposal in result { proposal.lists_all_contacts(blocks) }
 
+  index = index_of(blocks)
   var proposals = List<Proposal>()
-  for block in blocks { proposals.append(propose_for(block, blocks)) }
+  for block in blocks { proposals.append(propose_for(block, blocks, index)) }
   proposals
 }

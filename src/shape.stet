@@ -5,15 +5,17 @@ import ./region { Component, Point, Region, Side }
 // The length of a Direction.
 const one = 1_000_000_000
 
-data Direction { cos: Component, sin: Component } where cos != 0 or sin != 0
+data Direction { cos: Component, sin: Component }
 
-fn component(value: F64) -> Component {
-  (value * F64(one)).round().to_int(-one, one) else panic("a sine or a cosine is from -1 to 1")
-}
+// A sine or a cosine is from -1 to 1, so nothing is really clamped. But the claims are stated in
+// terms of `direction`, and they can only be passed along if it plainly can't panic.
+fn component(value: F64) -> Component { (value * F64(one)).round().to_int_clamped(-one, one) }
 
 // This is the only place where the geometry rounds. Whole quarter turns are taken out first, so
 // that they're exact, and two frames that are a quarter turn apart have parallel edges.
 fn direction(angle: Angle) -> Direction {
+  claim never panics
+
   quarter = Degrees(90).units
   radians = F64(Degrees.units(angle.units.floor_mod(quarter))).to_radians()
   cos = component(radians.cos())
@@ -75,18 +77,35 @@ fn outline(frame: Frame, box: Rect) -> Region {
 
 // An upright box around a shape, in whole units. Comparing these is far quicker than comparing
 // outlines, and rules out most pairs.
-data Bounds { left: Int, top: Int, right: Int, bottom: Int }
+pub data Bounds { left: Int, top: Int, right: Int, bottom: Int }
 
 spec fn Bounds.has(self, point: Point) -> Bool {
   @left * point.scale <= point.x <= @right * point.scale
     and @top * point.scale <= point.y <= @bottom * point.scale
 }
 
+pub fn Bounds.meets(self, other: Bounds) -> Bool {
+  @left <= other.right and other.left <= @right and @top <= other.bottom and other.top <= @bottom
+}
+
+pub spec fn Bounds.is_within(self, outer: Bounds) -> Bool {
+  outer.left <= @left and @right <= outer.right and outer.top <= @top and @bottom <= outer.bottom
+}
+
+pub fn Bounds.joined(self, other: Bounds) -> Bounds {
+  Bounds {
+    left: min(@left, other.left),
+    top: min(@top, other.top),
+    right: max(@right, other.right),
+    bottom: max(@bottom, other.bottom),
+  }
+}
+
 pub type Shape {
   pub readonly frame: Frame,
   pub readonly box: Rect,
   pub readonly outline: Region,
-  bounds: Bounds,
+  pub readonly bounds: Bounds,
 }
   claim every point: Point { is_on(@frame, @box, point) == @outline.has(point) }
   claim every point: Point {
@@ -110,20 +129,13 @@ pub fn Shape.new(frame: Frame, box: Rect) -> Shape {
   Shape { frame, box, outline: edge, bounds }
 }
 
-// The shape is wholly between these two heights on the page.
-pub fn Shape.top(self) -> Int { @bounds.top }
-pub fn Shape.bottom(self) -> Int { @bounds.bottom }
-
 // False if the shapes are plainly apart.
 pub fn Shape.is_near(self, other: Shape) -> Bool {
   claim every point: Point {
     if @outline.has(point) and other.outline.has(point) { result }
   }
 
-  @bounds.left <= other.bounds.right
-    and other.bounds.left <= @bounds.right
-    and @bounds.top <= other.bounds.bottom
-    and other.bounds.top <= @bounds.bottom
+  @bounds.meets(other.bounds)
 }
 
 // True if the shapes have any point in common, even if it's only on their edges.

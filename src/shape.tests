@@ -8,7 +8,7 @@ test "a frame turns clockwise about its origin" {
   expect turned.bounds == upright(rect(90, 50, 100, 80)).bounds
 }
 
-// The proofs take an angle's direction as given, and assume that finding it doesn't panic.
+// The proofs take an angle's direction as given.
 test "every angle in a quarter turn has a direction, to nine places" {
   for units in 0..=Degrees(90).units {
     Direction { cos, sin } = direction(Degrees.units(units))
