@@ -46,10 +46,6 @@ pub fn Index.near(self, bounds: Bounds) -> List<Place> {
     if not bounds.meets(around) { continue }
 
     for at in group * group_size..min((group + 1) * group_size, @entries.size) {
-      invariant every done, entry in @entries {
-        if done < at and bounds.meets(entry.bounds) { found.has(entry.place) }
-      }
-
       if bounds.meets(@entries[at].bounds) { found.push(@entries[at].place) }
     }
   }

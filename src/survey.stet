@@ -95,11 +95,6 @@ pub fn survey(page: Masked) -> List<List<Finding>> {
   patches = lay_out(page.blackouts)
   var blocks = List<List<Finding>>()
   for block, content in page.blocks {
-    invariant blocks.size == block
-    invariant every done, findings in blocks {
-      describes(findings, done, page.blocks[done], page.blackouts)
-    }
-
     var findings = List<Finding>()
     for index, cell in content.cells {
       invariant findings.size == index

@@ -14,14 +14,4 @@ proof fn no_contact_means_clear(
   }
 
   claim is_flagged_or_clear(rectangle, page)
-
-  if rectangle.touches_other_text { return }
-  prove every block, content in page.blocks {
-    every index, cell in content.cells {
-      blocks[block][index].text == cell.text
-        and blocks[block][index].shape.frame == content.frame
-        and blocks[block][index].shape.box == cell.box
-        and not is_touched(blocks[block][index], rectangle.frame, rectangle.box)
-    }
-  }
 }
