@@ -4,19 +4,22 @@ import ./copies { repeats }
 import ./page { Page, Place }
 import ./spelling { spelling }
 
-// A character and its later copies, in reading order.
-data Stack { places: List<Place>, is_blank: Bool }
+// A character and its later copies. `second` is the copy that's listed right after it, if any is.
+data Stack { first: Place, second: Place? = none, times: Int = 1, is_blank: Bool }
 
 fn stacks_of(page: Page, repeated: Map<Place, Place>) -> List<Stack> {
   var stacks = List<Stack>(), positions = Map<Place, Int>()
-  for place in page.places() {
+  places = page.places()
+  for at, place in places {
     if repeated.get(place) is some(earlier) {
       positions[place] = positions[earlier]
-      stacks[positions[place]].places.push(place)
+      edit stack = stacks[positions[place]]
+      stack.times += 1
+      if places[at - 1] == stack.first { stack.second = place }
     } else {
       positions[place] = stacks.size
       is_blank = spelling(page.text_at(place), keeps_dashes: false) is none
-      stacks.push(Stack { places: [place], is_blank })
+      stacks.push(Stack { first: place, is_blank })
     }
   }
 
@@ -28,10 +31,10 @@ fn stacks_of(page: Page, repeated: Map<Place, Place>) -> List<Stack> {
 fn is_double_letter(stacks: [Stack], at: Int) -> Bool {
   neighbors = [at - 1, at + 1].filter_map(beside => {
     stack = try stacks.get(beside)
-    if stack.is_blank { none } else { stack.places.size }
+    if stack.is_blank { none } else { stack.times }
   })
 
-  neighbors.max() is some(times) and stacks[at].places.size >= 2 * times
+  neighbors.max() is some(times) and stacks[at].times >= 2 * times
 }
 
 // Each set is what to leave out for one more reading of the page. The first has all the repeats,
@@ -44,7 +47,7 @@ pub fn omissions(page: Page) -> List<Set<Place>> {
   stacks = stacks_of(page, repeated)
   var second_letters = Set<Place>()
   for at, stack in stacks {
-    if is_double_letter(stacks, at) { second_letters.add(stack.places[1]) }
+    if stack.second is some(second) and is_double_letter(stacks, at) { second_letters.add(second) }
   }
 
   all_repeats = Set.of(repeated.keys())

@@ -115,6 +115,19 @@ test "one letter that's printed twice needn't be read as a double letter" {
   expect kept_of("Bob,Boob.", "012345567", "Bob") == ",."
 }
 
+test "copies in a later layer of text aren't read as double letters" {
+  expect kept_of("1a2b3" + "1a2b3" + "bbaa", "01234" + "01234" + "3311", "ab") fails BadPassage {
+    index: 0,
+    problem: :not_found,
+  }
+}
+
+test "a double letter is found though each character has a block to itself" {
+  bold = line("Jef").characters.flat_map(c => List.filled(if c.text == "f" { 4 } else { 2 }, c))
+  blocks = bold.map(character => Block { characters: [character] })
+  expect withheld_places(Page { blocks, blackouts: [], withhold: [:text("Jeff")] }).size == 8
+}
+
 // A ligature's letters are listed as characters with one box, or else as one character.
 table Ligature | texts: Str {
   ff           | "f f"
