@@ -1,6 +1,20 @@
 # Notes
 
 ## Open questions about the spec
+- **How far may a second printing be shifted?** Less than half the letter's width, so narrow letters
+  are missed first. A bold "Bill" that's printed a letter at a time, with an "l" 0.9 wide and a
+  shift of 0.5, stays in the cleaned page as "BBiillll". If "Bill" is found elsewhere, the page can
+  even pass. A looser rule would take some real double letters and digits for copies.
+- **Should a different text in a withheld character's spot be withheld too?** It isn't. Where a
+  scan's text layer has "Ann" under "ANN", a span over one leaves the other's "nn". The same goes
+  for a misread letter, a ligature, or a whole word in one box. Under a blackout, it's reported as
+  obscured. Withholding it would also take letters from a stamp or a watermark.
+- **Should the cleaned page list the proposed rectangles?** It does. If each character has a block
+  or a line to itself, each gets its own rectangle, and their widths could spell out a short name.
+  So could the frames of the emptied blocks. The rectangles could go in the report alone.
+- **Should overprinted text be withheld if any way of reading it matches?** It is, so "1000" takes a
+  bold "100", which is listed as "110000". And "Jeff" takes the next letter of "Jeff from", if its
+  "ff" shares one box. The report lists what was taken. Trusting one reading could release a secret.
 - **Should a passage match inside a longer word?** It does, so withholding "Lee" also takes three
   letters out of "sleep". Many pages have no space characters to find words by, and removing too
   much is the safer mistake. Give the passage by its position to be exact.
@@ -11,7 +25,13 @@
 - **Should innocent text under a blackout be removed?** It isn't. It stays in the cleaned page, and
   the report quotes it, so that staff can see if it's a passage that they forgot to list.
 - **Should a passage match text that has lost its accents?** It doesn't, so withholding "Müller"
-  leaves "MULLER" and "MUELLER" in the cleaned page. List each spelling as a passage.
+  leaves "MULLER" and "MUELLER" in the cleaned page, and "Γιώργος" leaves its usual capitals,
+  "ΓΙΩΡΓΟΣ". List each spelling as a passage.
+- **Which other spellings should match?** These don't: an accent that's listed before its letter
+  ("M¨uller"), ´ or ′ for an apostrophe, another script's digits, dots in a number, and a control
+  character or an Arabic tatweel inside a word.
+- **Should `--cleaned` be refused if it's also standard output?** It isn't. With `--cleaned x > x`
+  the report is lost, and with `--cleaned /dev/stdout` it follows the page that's to be released.
 
 ## Rules that must always hold
 1. A character is called covered only when opaque blackouts together hide its entire box.
@@ -34,7 +54,8 @@
   copy has the same text, and the two share more than half of each box.
 - A passage is also looked for with the copies left out, so "Bob" is found in bold text that's
   printed as "BBoobb". A letter that's printed at least twice as often as those beside it is also
-  read as a double letter, since the "ff" in a bold "Jeff" may be a ligature with one box.
+  read as a double letter, since the "ff" in a bold "Jeff" may be a ligature with one box. That
+  misses a plain "Jeff" that runs straight into a bold word, if the passage has both.
 - White space isn't innocent text, so covering or touching it isn't reported. A character whose
   text is empty is innocent text.
 - Innocent text counts as obscured under any blackout whose opacity is above 0.
@@ -44,6 +65,6 @@
   at a gap that's wider than the line is high.
 - A flagged proposal doesn't turn a PASS into a FAIL, which judges only the blackouts as drawn.
 - A block that loses all its characters stays in the cleaned page, so blocks keep their numbers.
-- An unknown field is refused, and `proposed` in the input is ignored. Error messages quote no
-  values, and count from 0, as in `withhold[0]`.
+- An unknown field is refused, and a well-formed `proposed` in the input is ignored. Error messages
+  quote no values, and count from 0, as in `withhold[0]`.
 - A run that's refused leaves any earlier cleaned file as it was.

@@ -42,7 +42,11 @@ The report goes to standard output. For that example, it's:
 | 3 | The cleaned page or the report couldn't be written |
 
 Release the cleaned page and never the original, even after a PASS. Keep the report private: it
-quotes obscured text that nobody listed, which may be a secret that was forgotten.
+quotes obscured text that nobody listed, which may be a secret that was forgotten. So give
+`--cleaned` a file of its own, and not the one that the report goes to.
+
+A PASS only judges the occurrences that were found. One that's spelled another way, or printed twice
+with too large a shift, stays in the cleaned page. NOTES.md lists the known cases.
 
 ## The page description
 
@@ -71,6 +75,7 @@ quotes obscured text that nobody listed, which may be a secret that was forgotte
 The cleaned page has the same format. Its `withhold` is empty, its blackouts are unchanged, and
 `proposed` lists each new rectangle's `frame`, `box` and `touches_other_text`. To adopt one, copy its
 frame and box into `blackouts`. The gaps still show where text was removed, and how wide it was.
+If each character has a block or a line to itself, `proposed` shows the width of every one.
 
 ## What's proved, and what's only tested
 
@@ -78,7 +83,8 @@ Proved, for any run that finishes:
 - **What's withheld.** The text that's searched is the page's own, whole and in order. The withheld
   characters are those of every occurrence (with any accents that follow) and every span, their
   copies, the copies of those, and no others. Nothing is saved unless every passage was found, and
-  the search fails only if one isn't there.
+  the search fails only if one isn't there. In text that's printed twice, an occurrence is a match
+  with or without the repeats, which isn't always what a person would read.
 - **What's saved.** The cleaned page is the page that was read, without its passages and withheld
   characters. It has all the others, in order and unchanged, and the frames and blackouts. Its JSON
   reads back as the same page. It's saved only where `--cleaned` says, and only after the program
