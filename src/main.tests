@@ -1,6 +1,6 @@
 // These tests run the real main on a simulated machine.
 import server/scenarios { CommandResult, check_all_or_nothing, read_file, run_command, write_file }
-import ./page { Blackout, Frame, Page, Passage, Proposed, Rect, Span }
+import ./page { Blackout, Block, Character, Coordinate, Frame, Page, Passage, Proposed, Rect, Span }
 import ./samples { line, rect }
 
 const command = "page.json --cleaned clean.json"
@@ -114,4 +114,86 @@ test "a cleaned page that can't be written ends the run with 3" with scenarios {
 
 test "whatever fails, the cleaned page is whole or isn't there" with scenarios {
   with_page(letter().encode(), () => check_all_or_nothing(command))
+}
+
+// Returns the text of each block of the cleaned page, after checking the report and the exit code.
+fn released(original: Page, report: Str) -> List<Text> {
+  write_file("page.json", original.encode())
+  exit_code = if report.starts_with("PASS") { 0 } else { 1 }
+  expect run_command(command) == CommandResult { exit_code, stdout: report }
+  cleaned_page().blocks.map(block => block.characters.map(character => character.text).join(""))
+}
+
+// Each character is given by its text, and its left and right edges.
+fn row(frame: Frame, height: Coordinate, cells: [(Str, Coordinate, Coordinate)]) -> Block {
+  characters =
+    cells.map(((text, left, right)) => Character { text, box: rect(left, 0, right, height) })
+  Block { frame, characters }
+}
+
+test "a bold name is withheld though its letters are narrow" with scenarios {
+  plain = row(Frame { x: 72, y: 100 }, 7.2, [
+    ("B", 0, 6.7),
+    ("i", 7.3, 8.2),
+    ("l", 9.5, 10.4),
+    ("l", 11.7, 12.6),
+  ])
+  bold = row(Frame { x: 72, y: 120 }, 7.2, [
+    ("B", 0, 6.7),
+    ("B", 0.5, 7.2),
+    ("i", 7.3, 8.2),
+    ("i", 7.8, 8.7),
+    ("l", 9.5, 10.4),
+    ("l", 10, 10.9),
+    ("l", 11.7, 12.6),
+    ("l", 12.2, 13.1),
+  ])
+  original = Page {
+    blocks: [plain, bold],
+    blackouts: [Blackout { box: rect(71, 99, 86, 108) }],
+    withhold: [:text("Bill")],
+  }
+
+  report = """
+    FAIL
+    Withheld characters: 12 (4 covered, 8 exposed)
+    Innocent characters obscured: 0
+    Proposed rectangles: 2 (0 flagged)
+
+    Withheld but exposed (removed from the cleaned page):
+      block 2, characters 1-8: all shows, with no blackout
+
+    Covered but still present underneath (removed from the cleaned page):
+      block 1, characters 1-4
+
+    Proposed rectangles:
+      block 1, characters 1-4: box [0, 0, 12.6, 7.2] in frame x 72, y 100, angle 0
+      block 2, characters 1-8: box [0, 0, 13.1, 7.2] in frame x 72, y 120, angle 0
+
+    """
+  with_page("", () => { expect released(original, report) == ["", ""] })
+}
+
+test "a double letter whose boxes overlap a little isn't a copy" with scenarios {
+  original = Page {
+    blocks: [row(Frame { x: 72, y: 100 }, 10, [("a", 0, 5.6), ("l", 5.6, 8.1), ("l", 7.8, 10.3)])],
+    blackouts: [],
+    withhold: [:span(Span { block: 1, first: 1, last: 2 })],
+  }
+
+  report = """
+    FAIL
+    Withheld characters: 2 (0 covered, 2 exposed)
+    Innocent characters obscured: 0
+    Proposed rectangles: 1 (1 flagged)
+
+    Withheld but exposed (removed from the cleaned page):
+      block 1, characters 1-2: all shows, with no blackout
+
+    Proposed rectangles:
+      block 1, characters 1-2: box [0, 0, 8.1, 10] in frame x 72, y 100, angle 0
+        FLAGGED: overlaps "l" at block 1, character 3
+
+    """
+  with_page("", () => { expect released(original, report) == ["l"] })
 }
