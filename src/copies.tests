@@ -24,22 +24,61 @@ test "an exact copy is found, wherever it is and whatever its size" (frame: Fram
   expect blocks_withheld([block, block]) == [0, 1]
 }
 
+fn narrow_letter(frame: Frame, x: Coordinate, y: Coordinate) -> Block {
+  Block { frame, characters: [Character { text: "l", box: rect(x, y, x + 1.2, y + 10) }] }
+}
+
+test "the shift of a narrow letter is measured on the page" {
+  angle = each(Angle(0), 0.3, 30, 90, -135)
+  first = narrow_letter(Frame { x: 70, y: 50, angle }, 20, 30)
+  expect blocks_withheld([first, narrow_letter(Frame { x: 71, y: 50, angle }, 20, 30)]) == [0, 1]
+
+  upside_down = narrow_letter(Frame { x: each(Coordinate(2.2), 0.2), y: 10, angle: 180 }, 0, 0)
+  expect blocks_withheld([narrow_letter(Frame {}, 0, 0), upside_down]) == [0, 1]
+}
+
+table Shift | x: Coordinate | y: Coordinate {
+  right     | 1             | 0
+  left      | -1            | 0
+  slanting  | 0.8           | -0.6
+}
+
+test "a narrow letter's copy may be shifted by just a tenth of its height, at any angle" (
+  frame: Frame,
+  shift: Shift,
+) {
+  first = narrow_letter(frame, 0, 0)
+  expect blocks_withheld([first, narrow_letter(frame, shift.x, shift.y)]) == [0, 1]
+  farther = shift.x + if shift.x > 0 { 0.0001 } else { -0.0001 }
+  expect blocks_withheld([first, narrow_letter(frame, farther, shift.y)]) == [0]
+}
+
 type Step = Int where 0 <= it <= 3
 type Extent = Int where 3 <= it <= 5
-data Digit { is_seven: Bool, x: Step, y: Step, width: Extent, height: Extent }
+type Padding = Int where 0 <= it <= 15
+
+// Padding goes above and below, to make a narrow digit.
+data Digit { is_seven: Bool, x: Step, y: Step, width: Extent, height: Extent, padding: Padding? }
 type Digits = List<Digit> where 1 <= it.size <= 12
 
+fn Digit.top(self) -> Int { @y - (@padding else 0) }
+fn Digit.bottom(self) -> Int { @y + @height + (@padding else 0) }
+
 fn Digit.block(self) -> Block {
-  box = rect(Points(@x), Points(@y), Points(@x + @width), Points(@y + @height))
+  box = rect(Points(@x), Points(@top()), Points(@x + @width), Points(@bottom()))
   Block { characters: [Character { text: if @is_seven { "7" } else { "1" }, box }] }
 }
 
 fn Digit.is_copy_of(self, other: Digit) -> Bool {
   across = min(@x + @width, other.x + other.width) - max(@x, other.x)
-  down = min(@y + @height, other.y + other.height) - max(@y, other.y)
-  @is_seven == other.is_seven
-    and 2 * across * down > @width * @height
-    and 2 * across * down > other.width * other.height
+  down = min(@bottom(), other.bottom()) - max(@top(), other.top())
+  if @is_seven != other.is_seven or across <= 0 or down <= 0 { return false }
+
+  (height, other_height) = (@bottom() - @top(), other.bottom() - other.top())
+  twice_right = 2 * @x + @width - 2 * other.x - other.width
+  twice_down = @top() + @bottom() - other.top() - other.bottom()
+  2 * across * down > max(@width * height, other.width * other_height)
+    or 25 * (twice_right.pow(2) + twice_down.pow(2)) <= min(height, other_height).pow(2)
 }
 
 test "the copies are those of a model in whole numbers" (digits: Digits) {
@@ -57,7 +96,7 @@ test "the repeats are the characters with an earlier copy" (digits: Digits, rows
   // Spreading them down the page makes the search stop early.
   blocks = List.filled_by(digits.size, at => Block {
     ..digits[at].block(),
-    frame: Frame { y: Points(rows[at] / 2 * 9) },
+    frame: Frame { y: Points(rows[at] / 2 * 39) },
   })
 
   found = repeats(Page { blocks, blackouts: [], withhold: [] })

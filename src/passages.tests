@@ -204,6 +204,43 @@ test "words are withheld as a person reads them, however they're printed" (words
   }
 }
 
+// Widths in hundredths of the height. Each letter is followed by a gap of 13.
+table Proportional | width: Int {
+  i                | 11
+  l                | 12
+  t                | 25
+  m                | 80
+}
+
+type Name = List<Proportional> where 1 <= it.size <= 6
+type Height = Int where 4 <= it <= 72
+type Offset = Int where -10 <= it <= 10
+
+test "a bold name is withheld, and no more, however narrow its letters and whatever its size" (
+  name: Name,
+  height: Height,
+  shift: Offset,
+  times: Times,
+  frame: Frame,
+) {
+  hundredth = Points.units(height * 100)
+  var characters = List<Character>(), pen = 0
+  for (text, width) in name.map(letter => (letter.name, letter.width)) + [(".", 11)] {
+    for time in 0..times {
+      left = hundredth * (pen + time * shift)
+      box = rect(left, 0, left + hundredth * width, Points(height))
+      characters.push(Character { text, box })
+    }
+
+    pen += width + 13 + (times - 1) * shift.abs()
+  }
+
+  passage = name.map(letter => letter.name).join("")
+  page = Page { blocks: [Block { frame, characters }], blackouts: [], withhold: [:text(passage)] }
+  withheld = withheld_places(page)
+  for place in page.places() { expect withheld.has(place) == (page.text_at(place) != ".") }
+}
+
 type Letter = a | b
 type Word = List<Letter> where 1 <= it.size <= 3
 type Letters = List<Letter> where it.size <= 30
