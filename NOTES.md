@@ -1,10 +1,6 @@
 # Notes
 
 ## Open questions about the spec
-- **How far may a second printing be shifted?** Less than half the letter's width, so narrow letters
-  are missed first. A bold "Bill" that's printed a letter at a time, with an "l" 0.9 wide and a
-  shift of 0.5, stays in the cleaned page as "BBiillll". If "Bill" is found elsewhere, the page can
-  even pass. A looser rule would take some real double letters and digits for copies.
 - **Should a different text in a withheld character's spot be withheld too?** It isn't. Where a
   scan's text layer has "Ann" under "ANN", a span over one leaves the other's "nn". The same goes
   for a misread letter, a ligature, or a whole word in one box. Under a blackout, it's reported as
@@ -50,8 +46,6 @@
 - The Turkish ı and İ match i, since each differs only by case from I or i.
 - Dashes aren't ignored in a passage that begins or ends with one, such as "-500".
 - The spaces and dashes inside a passage are withheld, and have to be covered like its letters.
-- If a withheld character is printed twice, the copy is withheld too, and so is a copy of that. A
-  copy has the same text, and the two share more than half of each box.
 - A passage is also looked for with the copies left out, so "Bob" is found in bold text that's
   printed as "BBoobb". A letter that's printed at least twice as often as those beside it is also
   read as a double letter, since the "ff" in a bold "Jeff" may be a ligature with one box. That

@@ -46,7 +46,7 @@ quotes obscured text that nobody listed, which may be a secret that was forgotte
 `--cleaned` a file of its own, and not the one that the report goes to.
 
 A PASS only judges the occurrences that were found. One that's spelled another way, or printed twice
-with too large a shift, stays in the cleaned page. NOTES.md lists the known cases.
+with too large a shift, stays in the cleaned page. The limits are under "What else is withheld".
 
 ## The page description
 
@@ -76,6 +76,18 @@ The cleaned page has the same format. Its `withhold` is empty, its blackouts are
 `proposed` lists each new rectangle's `frame`, `box` and `touches_other_text`. To adopt one, copy its
 frame and box into `blackouts`. The gaps still show where text was removed, and how wide it was.
 If each character has a block or a line to itself, `proposed` shows the width of every one.
+
+## What else is withheld
+
+A page may print a secret more than once in one spot. Finding the other printings is a guess, so
+check the report and the cleaned page. A box's height is its bottom less its top, in its own frame.
+
+**Copies** of a withheld character are withheld too, and so are copies of those. A copy has the same
+text and an overlapping box. Either the two share more than half of each box, or their centers are
+no farther apart than a tenth of the smaller height.
+- It misses a printing that's shifted by the letter's whole width, or by both half of its width and
+  over a tenth of its height. A bold name with such a letter isn't found by its text at all.
+- It takes a real double letter for a copy, if the two boxes overlap and are that close.
 
 ## What's proved, and what's only tested
 
@@ -108,8 +120,7 @@ The proofs take these as given, and they're only tested:
   other rounding affects whether a box is covered or touched.
 - Which spellings count as the same: case, ligatures, accents, spaces and dashes. The search is
   compared with a model on random text that has all of them.
-- Measuring whether two characters share more than half of each box, which makes one a copy. It's
-  done in floating point.
+- Measuring whether two characters are close enough to be copies. Areas are in floating point.
 - Picking the repeats to leave out, when text that's printed twice is searched again without them.
   That's tried on random words with ligatures, printed up to three times.
 

@@ -11,12 +11,14 @@ fn shape_at(page: Page, place: Place) -> Shape? {
   Shape(content.frame, character.box)
 }
 
-// The area that the shapes share, if that's more than half of each.
+// The area that the shapes share, if that's more than half of each, or their centers are close. A
+// narrow letter is shifted as far as a wide one, which may be most of its width.
 fn common_spot(a: Shape, b: Shape) -> Region? {
   claim if result is not none { a.bounds.meets(b.bounds) }
 
   both = try a.overlap(b)
-  if both.area() * 2.0 > max(a.outline.area(), b.outline.area()) { both } else { none }
+  is_most = both.area() * 2.0 > max(a.outline.area(), b.outline.area())
+  if is_most or a.is_centered_on(b) { both } else { none }
 }
 
 pub spec fn is_copy(page: Page, original: Place, other: Place) -> Bool {

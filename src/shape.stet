@@ -129,6 +129,36 @@ pub fn Shape.new(frame: Frame, box: Rect) -> Shape {
   Shape { frame, box, outline: edge, bounds }
 }
 
+// The box's own height in units, however it's turned.
+pub fn Shape.height(self) -> Int { @box.bottom.units - @box.top.units }
+
+// Where the center is on the page, multiplied by twice `one` so that it's whole.
+fn Shape.center(self) -> (i128, i128) {
+  Direction { cos, sin } = direction(@frame.angle)
+  x = i128(@box.left.units + @box.right.units)
+  y = i128(@box.top.units + @box.bottom.units)
+  (2 * one * @frame.x.units + cos * x - sin * y, 2 * one * @frame.y.units + sin * x + cos * y)
+}
+
+// Rounding may leave a direction a little longer than `one`. This is the square of its length.
+fn Shape.stretch(self) -> Int {
+  Direction { cos, sin } = direction(@frame.angle)
+  cos * cos + sin * sin
+}
+
+// True if the centers are no farther apart than a tenth of the smaller height. It allows for the
+// stretch, so that a shift of just a tenth counts at every angle.
+pub fn Shape.is_centered_on(self, other: Shape) -> Bool {
+  ((x, y), (other_x, other_y)) = (@center(), other.center())
+  (dx, dy) = (x - other_x, y - other_y)
+  height = i128(min(@height(), other.height()))
+
+  // Centers that are this far apart could overflow below.
+  if max(dx.abs(), dy.abs()) > height * one / 4 { return false }
+
+  25 * (dx * dx + dy * dy) <= height * height * max(one * one, max(@stretch(), other.stretch()))
+}
+
 // False if the shapes are plainly apart.
 pub fn Shape.is_near(self, other: Shape) -> Bool {
   claim every point: Point {

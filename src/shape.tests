@@ -60,3 +60,10 @@ test "any two shapes compare the same both ways" (a: (Frame, Rect), b: (Frame, R
   expect (first.overlap(second) is none) == (second.overlap(first) is none)
   expect first.touches(second) or first.overlap(second) is none
 }
+
+test "centers compare the same both ways, however far apart" (a: (Frame, Rect), b: (Frame, Rect)) {
+  first = Shape(a.0, a.1)
+  second = Shape(b.0, b.1)
+  expect first.is_centered_on(first)
+  expect first.is_centered_on(second) == second.is_centered_on(first)
+}
