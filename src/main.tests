@@ -197,3 +197,60 @@ test "a double letter whose boxes overlap a little isn't a copy" with scenarios 
     """
   with_page("", () => { expect released(original, report) == ["l"] })
 }
+
+test "a scan's second text layer is withheld, though it reads differently" with scenarios {
+  frame = Frame { x: 72, y: 100 }
+  layer = row(frame, 10, [("Ann", 0, 18), ("Lce", 24, 42), ("paid", 48, 72)])
+  original = Page {
+    blocks: [line("ANN LEE paid", frame), layer],
+    blackouts: [Blackout { box: rect(71, 99, 115, 111) }],
+    withhold: [:span(Span { block: 1, first: 1, last: 7 })],
+  }
+
+  report = """
+    PASS
+    Withheld characters: 9 (9 covered, 0 exposed)
+    Innocent characters obscured: 0
+    Proposed rectangles: 2 (0 flagged)
+
+    Covered but still present underneath (removed from the cleaned page):
+      block 1, characters 1-7
+      block 2, characters 1-2
+
+    Proposed rectangles:
+      block 1, characters 1-7: box [0, 0, 42, 10] in frame x 72, y 100, angle 0
+      block 2, characters 1-2: box [0, 0, 42, 10] in frame x 72, y 100, angle 0
+
+    """
+  with_page("", () => { expect released(original, report) == [" paid", "paid"] })
+}
+
+test "withholding a watermark spares the text beneath it" with scenarios {
+  original = Page {
+    blocks: [
+      line("Fee due", Frame { x: 72, y: 110 }),
+      row(Frame { x: 72, y: 100 }, 30, [("L", 0, 20), ("E", 20, 40), ("E", 40, 60)]),
+      row(Frame { x: 122, y: 100 }, 30, [("X", 0, 30)]),
+    ],
+    blackouts: [],
+    withhold: [:span(Span { block: 2, first: 1, last: 3 })],
+  }
+
+  report = """
+    FAIL
+    Withheld characters: 3 (0 covered, 3 exposed)
+    Innocent characters obscured: 0
+    Proposed rectangles: 1 (1 flagged)
+
+    Withheld but exposed (removed from the cleaned page):
+      block 2, characters 1-3: all shows, with no blackout
+
+    Proposed rectangles:
+      block 2, characters 1-3: box [0, 0, 60, 30] in frame x 72, y 100, angle 0
+        FLAGGED: overlaps "Fee" at block 1, characters 1-3
+        FLAGGED: overlaps "due" at block 1, characters 5-7
+        FLAGGED: overlaps "X" at block 3, character 1
+
+    """
+  with_page("", () => { expect released(original, report) == ["Fee due", "", "X"] })
+}
