@@ -1,4 +1,4 @@
-import ./page { Block, Character, Coordinate, Frame, Passage, Points }
+import ./page { Angle, Block, Character, Coordinate, Frame, Passage, Points }
 import ./samples { line, rect }
 
 // Each part of `text` between bars is a block. Returns it with a # for each withheld character.
@@ -272,4 +272,89 @@ test "two accents on one letter are found in either order, even as characters of
 
 test "a withheld letter takes its accent along" {
   expect marked("Jose\u{301}, Jos\u{e9}", "Jose") == "#####, ####"
+}
+
+// A character on a coarse grid, so that areas and heights often tie.
+type Step = Int where 0 <= it <= 4
+type Extent = Int where 1 <= it <= 5
+data Tile { letter: Letter, is_named: Bool, x: Step, y: Step, width: Extent, height: Extent }
+type Tiles = List<Tile> where it.size <= 10
+
+fn Tile.has(self, x: Int, y: Int) -> Bool { @x <= x < @x + @width and @y <= y < @y + @height }
+
+fn Tile.is_mostly_in(self, others: [Tile]) -> Bool {
+  var squares = 0
+  for x in @x..@x + @width {
+    for y in @y..@y + @height {
+      if others.any(other => other.has(x, y)) { squares += 1 }
+    }
+  }
+
+  2 * squares > @width * @height
+}
+
+// At these sizes, a copy that's centered on a tile has just the same center.
+fn Tile.is_copy_of(self, other: Tile) -> Bool {
+  is_centered =
+    2 * @x + @width == 2 * other.x + other.width and 2 * @y + @height == 2 * other.y + other.height
+  @letter == other.letter
+    and (is_centered or (@is_mostly_in([other]) and other.is_mostly_in([self])))
+}
+
+fn Tile.block(self, frame: Frame) -> Block {
+  box = rect(Points(@x), Points(@y), Points(@x + @width), Points(@y + @height))
+  Block { frame, characters: [Character { text: @letter.name, box }] }
+}
+
+fn and_their_copies(take chosen: List<Tile>, tiles: [Tile]) -> List<Tile> {
+  for _ in tiles {
+    for tile in tiles {
+      if chosen.any(other => tile.is_copy_of(other)) { chosen.push_unique(tile) }
+    }
+  }
+
+  chosen
+}
+
+test "what's withheld from overlapping text is what a count of squares says" (tiles: Tiles) {
+  listed = and_their_copies(tiles.filter(tile => tile.is_named), tiles)
+  beneath =
+    tiles.filter(tile => tile.is_mostly_in(listed.filter(over => over.height <= 2 * tile.height)))
+  expected = and_their_copies(listed + beneath, tiles)
+
+  var withhold = List<Passage>()
+  for at, tile in tiles {
+    if tile.is_named { withhold.push(span(at + 1, 1, 1)) }
+  }
+
+  frame = Frame { x: 72, y: 300, angle: each(Angle(0), 90) }
+  blocks = tiles.map(tile => tile.block(frame))
+  withheld = withheld_places(Page { blocks, blackouts: [], withhold })
+  for block, tile in tiles {
+    expect withheld.has(Place { block, index: 0 }) == expected.has(tile)
+  }
+}
+
+// A scan's layer may break the line anywhere, and read anything.
+type Width = Int where 1 <= it <= 8
+data Scanned { text: Text, width: Width }
+type Layer = List<Scanned> where it.size <= 8
+
+test "a second layer is withheld where it's mostly under the secret, at any angle" (
+  layer: Layer,
+  frame: Frame,
+) {
+  var characters = List<Character>(), expected = List<Bool>(), left = 0
+  for word in layer {
+    right = left + word.width
+    box = rect(Points(6 * left), -1, Points(6 * right), 9)
+    characters.push(Character { text: "?{word.text}", box })
+    expected.push(2 * 9 * (min(right, 10) - max(left, 3)) > 10 * word.width)
+    left = right
+  }
+
+  blocks: List<Block> = [line("To ANN LEE, paid", frame), Block { frame, characters }]
+  withheld = withheld_places(Page { blocks, blackouts: [], withhold: [span(1, 4, 10)] })
+  expect List.filled_by(layer.size, index => withheld.has(Place { block: 1, index })) == expected
+  expect withheld.count(place => place.block == 0) == 7
 }
