@@ -1,10 +1,6 @@
 # Notes
 
 ## Open questions about the spec
-- **Should a different text in a withheld character's spot be withheld too?** It isn't. Where a
-  scan's text layer has "Ann" under "ANN", a span over one leaves the other's "nn". The same goes
-  for a misread letter, a ligature, or a whole word in one box. Under a blackout, it's reported as
-  obscured. Withholding it would also take letters from a stamp or a watermark.
 - **Should the cleaned page list the proposed rectangles?** It does. If each character has a block
   or a line to itself, each gets its own rectangle, and their widths could spell out a short name.
   So could the frames of the emptied blocks. The rectangles could go in the report alone.

@@ -89,14 +89,24 @@ no farther apart than a tenth of the smaller height.
   over a tenth of its height. A bold name with such a letter isn't found by its text at all.
 - It takes a real double letter for a copy, if the two boxes overlap and are that close.
 
+**A second layer**, such as a scan's, may read differently. So once the named characters and their
+copies are known, any other character is withheld if more than half of its box is within their boxes
+together. Only boxes that are at most twice as high as it count, so withholding a watermark spares
+the text beneath. Its copies go too, but it brings in nothing else.
+- It misses a box that's half outside or more, such as a whole line in one box, or "Lee-Smith" when
+  only "Lee" is withheld. It also misses a layer that's under half as high.
+- It takes innocent text that's mostly in the same spot, such as letters of a stamp, or the text
+  under a withheld watermark that's no more than twice as high. A word in one box goes whole.
+
 ## What's proved, and what's only tested
 
 Proved, for any run that finishes:
 - **What's withheld.** The text that's searched is the page's own, whole and in order. The withheld
   characters are those of every occurrence (with any accents that follow) and every span, their
-  copies, the copies of those, and no others. Nothing is saved unless every passage was found, and
-  the search fails only if one isn't there. In text that's printed twice, an occurrence is a match
-  with or without the repeats, which isn't always what a person would read.
+  copies, whatever was found beneath all those, the copies of any of them, and no others. Nothing is
+  saved unless every passage was found, and the search fails only if one isn't there. In text that's
+  printed twice, an occurrence is a match with or without the repeats, which isn't always what a
+  person would read.
 - **What's saved.** The cleaned page is the page that was read, without its passages and withheld
   characters. It has all the others, in order and unchanged, and the frames and blackouts. Its JSON
   reads back as the same page. It's saved only where `--cleaned` says, and only after the program
@@ -121,6 +131,9 @@ The proofs take these as given, and they're only tested:
 - Which spellings count as the same: case, ligatures, accents, spaces and dashes. The search is
   compared with a model on random text that has all of them.
 - Measuring whether two characters are close enough to be copies. Areas are in floating point.
+- Finding the characters that are beneath withheld ones. That's compared with a count of squares,
+  and with separate geometry at random angles. It's only proved that none is taken if every named
+  character and copy is over twice as high.
 - Picking the repeats to leave out, when text that's printed twice is searched again without them.
   That's tried on random words with ligatures, printed up to three times.
 

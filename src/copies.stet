@@ -5,7 +5,7 @@ import ./page { Page, Place }
 import ./region { Region }
 import ./shape { Shape }
 
-fn shape_at(page: Page, place: Place) -> Shape? {
+pub fn shape_at(page: Page, place: Place) -> Shape? {
   content = try page.blocks.get(place.block)
   character = try content.characters.get(place.index)
   Shape(content.frame, character.box)
@@ -46,7 +46,7 @@ fn Printing.new(page: Page, place: Place) -> Printing {
   Printing { place, shape: shape_at(page, place) else panic("the place is on the page") }
 }
 
-spec fn is_index_of(index: Index, page: Page) -> Bool {
+pub spec fn is_index_of(index: Index, page: Page) -> Bool {
   opaque
 
   every place: Place {
@@ -56,7 +56,7 @@ spec fn is_index_of(index: Index, page: Page) -> Bool {
   }
 }
 
-fn index_of(page: Page) -> Index {
+pub fn index_of(page: Page) -> Index {
   claim is_index_of(result, page)
 
   Index(page.places().map(place => Entry { place, bounds: Printing(page, place).shape.bounds }))
@@ -94,7 +94,8 @@ fn new_copies(page: Page, index: Index, original: Place, withheld: Set<Place>) -
 
 // Adds the copies of the named characters, and their copies in turn. A third printing may be close
 // enough only to the second.
-pub fn with_copies(page: Page, named: Set<Place>) -> Set<Place> {
+pub fn with_copies(page: Page, index: Index, named: Set<Place>) -> Set<Place> {
+  proved require is_index_of(index, page)
   claim result.has_all(named) and has_its_copies(page, result)
 
   // Nothing else is added.
@@ -102,7 +103,6 @@ pub fn with_copies(page: Page, named: Set<Place>) -> Set<Place> {
     if enough.has_all(named) and has_its_copies(page, enough) { enough.has_all(result) }
   }
 
-  index = index_of(page)
   var withheld = named, pending = named.keys()
   while pending.pop() is some(original) {
     invariant withheld.has_all(named) and every place in pending { withheld.has(place) }

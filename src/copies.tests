@@ -4,7 +4,9 @@ import ./samples { line, rect }
 // The blocks of the characters that are withheld if the first is named.
 fn blocks_withheld(blocks: List<Block>) -> List<Int> {
   page = Page { blocks, blackouts: [], withhold: [] }
-  with_copies(page, Set.of([Place { block: 0, index: 0 }])).map(place => Int(place.block)).sorted()
+  with_copies(page, index_of(page), Set.of([Place { block: 0, index: 0 }]))
+    .map(place => Int(place.block))
+    .sorted()
 }
 
 fn sevens_at(lefts: [Coordinate]) -> List<Block> { lefts.map(x => line("7", Frame { x })) }

@@ -17,7 +17,7 @@ pub type Cover =
   | bare
 
 // What's left of a piece outside a shape, or none if the shape takes nothing from it.
-fn remainder(piece: Region, shape: Shape) -> List<Region>? {
+pub fn remainder(piece: Region, shape: Shape) -> List<Region>? {
   claim if result is some(parts) {
     every point: Point {
       if piece.owns(point) and not shape.outline.owns(point) {

@@ -1,5 +1,7 @@
 // Finds the characters that a page's passages name.
-import ./copies { has_its_copies, with_copies }
+import ./copies { has_its_copies, index_of, is_index_of, with_copies }
+import ./layers { beneath }
+import ./nearby { Index }
 import ./overprint { omissions }
 import ./page { Page, Passage, Place, Span }
 import ./reading { Query, Reading, are_clusters_of }
@@ -137,11 +139,10 @@ spec fn is_enough(places: Set<Place>, page: Page, readings: [Reading]) -> Bool {
   }
 }
 
-pub fn withheld_places(page: Page) -> Set<Place> {
-  // It's refused just when some passage isn't found.
+// The characters that the passages name, and their copies.
+fn listed_places(page: Page, index: Index) -> Set<Place> {
+  proved require is_index_of(index, page)
   claim succeeds == every passage in page.withhold { is_found(passage, page, readings_of(page)) }
-
-  // All that has to be withheld is, and nothing else.
   claim if succeeds { is_enough(result, page, readings_of(page)) }
   claim if succeeds {
     every other: Set<Place> {
@@ -149,5 +150,26 @@ pub fn withheld_places(page: Page) -> Set<Place> {
     }
   }
 
-  with_copies(page, named_places(page, readings_of(page)))
+  with_copies(page, index, named_places(page, readings_of(page)))
+}
+
+pub fn withheld_places(page: Page) -> Set<Place> {
+  // It's refused just when some passage isn't found.
+  claim succeeds == every passage in page.withhold { is_found(passage, page, readings_of(page)) }
+
+  // All that has to be withheld is, along with what's beneath it, and nothing else.
+  claim if succeeds {
+    layer = beneath(page, index_of(page), listed_places(page, index_of(page)))
+    is_enough(result, page, readings_of(page))
+      and result.has_all(layer)
+      and every other: Set<Place> {
+        if is_enough(other, page, readings_of(page)) and other.has_all(layer) {
+          other.has_all(result)
+        }
+      }
+  }
+
+  index = index_of(page)
+  listed = listed_places(page, index)
+  listed.union(with_copies(page, index, beneath(page, index, listed)))
 }

@@ -80,7 +80,20 @@ fn takes_along(text: Str, x: Coordinate) -> Bool {
 test "a second printing of a withheld character in the same spot is withheld too" {
   expect takes_along("1", each(Coordinate(0), 0.3, -2.9))
   expect not takes_along("1", each(Coordinate(3), -6, 40))
-  expect not takes_along("7", 0)
+}
+
+test "so is another text, if more than half of it is there" {
+  expect takes_along("7", each(Coordinate(0), 2.9999, -2.9999))
+  expect not takes_along("7", each(Coordinate(3), -3, -6, 40))
+}
+
+test "a character that's taken from beneath brings its copies, but nothing else" {
+  blocks = [("1", 0), ("7", 2), ("7", 4), ("7", 6), ("8", 4)].map(((text, x)) => line(text, Frame {
+    x: Points(x),
+  }))
+
+  withheld = withheld_places(Page { blocks, blackouts: [], withhold: [span(1, 1, 1)] })
+  expect withheld.map(place => Int(place.block)).sorted() == [0, 1, 2, 3]
 }
 
 // Each letter of `text` is printed where the digit below it says. Returns the letters that are

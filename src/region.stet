@@ -160,6 +160,9 @@ pub fn Region.is_clear_of(self, side: Side) -> Bool {
   @deepest_corner(side).scaled_depth(side) < 0
 }
 
+// True if `side` has none of the region's area, though it may have some of its edge.
+pub fn Region.is_outside(self, side: Side) -> Bool { @deepest_corner(side).scaled_depth(side) <= 0 }
+
 // A whole number just above the most that a * x + b * y comes to in the region.
 pub fn Region.reach(self, a: Component, b: Component) -> Int {
   require a != 0 or b != 0

@@ -101,7 +101,7 @@ def careful_page():
 
 
 def run(characters, blackouts):
-    """The first six characters are withheld, and each character has a block to itself."""
+    """The first six characters are named, and each character has a block to itself."""
     page = {
         "blocks": [
             {"frame": frame, "characters": [{"text": text, "box": box}]}
@@ -118,6 +118,19 @@ def run(characters, blackouts):
     outcome = subprocess.run(command, capture_output=True, text=True)
     with open("clean.json") as file:
         return outcome.returncode, outcome.stdout, json.load(file)["proposed"]
+
+
+def withheld_of(characters, shapes):
+    """The named characters, and those that are mostly within the ones at most twice as high."""
+    withheld = list(range(6))
+    height = [box[3] - box[1] for _, box in characters]
+    for index in range(6, 10):
+        over = [shapes[named] for named in range(6) if height[named] <= 2 * height[index]]
+        within, outside = areas(shapes[index], over)
+        seen["beneath", within > outside] += 1
+        if within > outside:
+            withheld.append(index)
+    return withheld
 
 
 def cover(shape, blackouts):
@@ -142,13 +155,13 @@ def check_line(lines, expected, percent):
             assert abs(float(found[2]) - percent) <= (0.1 if found[1] else 0.0501), (line, percent)
 
 
-def check_characters(report, shapes, blackouts):
+def check_characters(report, shapes, withheld, blackouts):
     """Returns the numbers of exposed and of obscured characters."""
     exposed = obscured = 0
     for index, shape in enumerate(shapes):
         kind, percent = cover(shape, blackouts)
         lines = re.findall(rf"^  block {index + 1}, character 1(?!: box)(.*)$", report, re.M)
-        if index < 6:
+        if index in withheld:
             seen["withheld", kind] += 1
             exposed += kind != "covered"
             check_line(lines, WITHHELD_LINES[kind], percent)
@@ -160,34 +173,36 @@ def check_characters(report, shapes, blackouts):
     return exposed, obscured
 
 
-def check_proposals(report, proposed, characters, shapes):
+def check_proposals(report, proposed, characters, shapes, withheld):
     """Returns the number that are flagged."""
     entries = re.findall(r"^  block \d+, character 1: box .*\n((?:    .*\n)*)", report, re.M)
-    assert len(entries) == len(proposed) == 6
-    for index, (frame, box) in enumerate(characters[:6]):
+    assert len(entries) == len(proposed) == len(withheld)
+    for at, index in enumerate(withheld):
+        frame, box = characters[index]
         flags = "".join(
             f'    FLAGGED: overlaps "{TEXT[other]}" at block {other + 1}, character 1\n'
             for other in range(6, 10)
-            if areas(shapes[index], [shapes[other]])[0] > 0
+            if other not in withheld and areas(shapes[index], [shapes[other]])[0] > 0
         )
         seen["flagged", bool(flags)] += 1
-        assert entries[index] == flags, index
-        assert proposed[index] == {"frame": frame, "box": box, "touches_other_text": bool(flags)}
+        assert entries[at] == flags, index
+        assert proposed[at] == {"frame": frame, "box": box, "touches_other_text": bool(flags)}
     return sum(bool(entry) for entry in entries)
 
 
 def check(characters, blackouts):
     exit_code, report, proposed = run(characters, blackouts)
     shapes = [edges(*character) for character in characters]
-    exposed, obscured = check_characters(report, shapes, blackouts)
-    flagged = check_proposals(report, proposed, characters, shapes)
+    withheld = withheld_of(characters, shapes)
+    exposed, obscured = check_characters(report, shapes, withheld, blackouts)
+    flagged = check_proposals(report, proposed, characters, shapes, withheld)
     seen["exposes, obscures", exposed > 0, obscured > 0] += 1
     assert exit_code == (1 if exposed or obscured else 0)
     assert report.splitlines()[:4] == [
         "FAIL" if exposed or obscured else "PASS",
-        f"Withheld characters: 6 ({6 - exposed} covered, {exposed} exposed)",
+        f"Withheld characters: {len(withheld)} ({len(withheld) - exposed} covered, {exposed} exposed)",
         f"Innocent characters obscured: {obscured}",
-        f"Proposed rectangles: 6 ({flagged} flagged)",
+        f"Proposed rectangles: {len(withheld)} ({flagged} flagged)",
     ]
 
 
@@ -199,4 +214,4 @@ for make_page in [scattered_page] * 150 + [careful_page] * 450:
         raise AssertionError(page) from error
 
 # Every outcome came up often, including a pass, and a failure for each reason alone.
-assert len(seen) == 14 and min(seen.values()) >= 50, seen
+assert len(seen) == 16 and min(seen.values()) >= 50, seen
