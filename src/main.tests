@@ -1,6 +1,8 @@
 // These tests run the real main on a simulated machine.
 import server/scenarios { CommandResult, check_all_or_nothing, read_file, run_command, write_file }
-import ./page { Blackout, Block, Character, Coordinate, Frame, Page, Passage, Proposed, Rect, Span }
+import ./page {
+  Blackout, Block, Character, Coordinate, Frame, Page, Passage, Points, Proposed, Rect, Span,
+}
 import ./samples { line, rect }
 
 const command = "page.json --cleaned clean.json"
@@ -253,4 +255,72 @@ test "withholding a watermark spares the text beneath it" with scenarios {
 
     """
   with_page("", () => { expect released(original, report) == ["Fee due", "", "X"] })
+}
+
+// Lines that are 14 apart.
+fn lines(texts: [Str]) -> List<Block> {
+  List.filled_by(texts.size, at => line(texts[at], Frame { x: 72, y: Points(100 + 14 * at) }))
+}
+
+test "a name is withheld without its accents, or with them listed first" with scenarios {
+  original = Page {
+    blocks: lines(["Müller", "MULLER", "M¨uller", "MUELLER", "ΓΙΩΡΓΟΣ"]),
+    blackouts: [Blackout { box: rect(71, 99, 109, 111) }],
+    withhold: [:text("Müller"), :text("Γιώργος")],
+  }
+
+  report = """
+    FAIL
+    Withheld characters: 26 (6 covered, 20 exposed)
+    Innocent characters obscured: 0
+    Proposed rectangles: 4 (0 flagged)
+
+    Withheld but exposed (removed from the cleaned page):
+      block 2, characters 1-6: all shows, with no blackout
+      block 3, characters 1-7: all shows, with no blackout
+      block 5, characters 1-7: all shows, with no blackout
+
+    Covered but still present underneath (removed from the cleaned page):
+      block 1, characters 1-6
+
+    Proposed rectangles:
+      block 1, characters 1-6: box [0, 0, 36, 10] in frame x 72, y 100, angle 0
+      block 2, characters 1-6: box [0, 0, 36, 10] in frame x 72, y 114, angle 0
+      block 3, characters 1-7: box [0, 0, 42, 10] in frame x 72, y 128, angle 0
+      block 5, characters 1-7: box [0, 0, 42, 10] in frame x 72, y 156, angle 0
+
+    """
+  with_page("", () => {
+    expect released(original, report) == ["", "", "", "MUELLER", ""]
+  })
+}
+
+test "a name is withheld with any apostrophe, or none" with scenarios {
+  original = Page {
+    blocks: lines(["O´Brien", "OBRIEN", "' O′Brien '"]),
+    blackouts: [
+      Blackout { box: rect(71, 99, 115, 125) },
+      Blackout { box: rect(83, 127, 127, 139) },
+    ],
+    withhold: [:text("O'Brien")],
+  }
+
+  report = """
+    PASS
+    Withheld characters: 20 (20 covered, 0 exposed)
+    Innocent characters obscured: 0
+    Proposed rectangles: 3 (0 flagged)
+
+    Covered but still present underneath (removed from the cleaned page):
+      block 1, characters 1-7
+      block 2, characters 1-6
+      block 3, characters 3-9
+
+    Proposed rectangles:
+      block 1, characters 1-7: box [0, 0, 42, 10] in frame x 72, y 100, angle 0
+      block 2, characters 1-6: box [0, 0, 36, 10] in frame x 72, y 114, angle 0
+      block 3, characters 3-9: box [12, 0, 54, 10] in frame x 72, y 128, angle 0
+
+    """
+  with_page("", () => { expect released(original, report) == ["", "", "'  '"] })
 }
