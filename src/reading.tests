@@ -2,13 +2,16 @@
 import ./page { Block, Character }
 import ./samples { rect }
 
-// `twin` is another way to type a glyph. In `plain`, 1 is a dot below and 2 is an acute accent.
+// `twin` is another way to type a glyph. In `plain`, 2 is an acute accent, and 1 is any other.
 table Glyph      | text: Str  | twin: Str  | plain: Str {
   e              | "e"        | "E"        | "e"
   capital_e      | "E"        | "\u{ff45}" | "e"
   e_acute        | "\u{e9}"   | "E\u{301}" | "e2"
   acute          | "\u{301}"  | "\u{341}"  | "2"
   dot_below      | "\u{323}"  | "\u{323}"  | "1"
+  e_diaeresis    | "\u{eb}"   | "\u{a8}E"  | "e"
+  diaeresis_sign | "\u{a8}"   | "\u{308}"  | "1"
+  acute_sign     | "\u{b4}"   | "\u{b4}"   | "2"
   f              | "f"        | "F"        | "f"
   ligature       | "\u{fb00}" | "fF"       | "ff"
   pair           | "fe"       | "F E"      | "fe"
@@ -17,18 +20,23 @@ table Glyph      | text: Str  | twin: Str  | plain: Str {
   soft_hyphen    | "\u{ad}"   | "\u{200b}" | ""
   hyphen         | "-"        | "\u{2014}" | "-"
   minus          | "\u{2212}" | "-"        | "-"
-  apostrophe     | "\u{2019}" | "'"        | "'"
+  apostrophe     | "\u{2019}" | "'"        | ""
+  backtick       | "`"        | "\u{2032}" | ""
   unrecognized   | ""         | " "        | ""
+}
+
+fn past_accents(glyphs: [Glyph], start: Int) -> Int {
+  var end = start
+  while glyphs.get(end) is some(:acute | :dot_below | :diaeresis_sign) { end += 1 }
+  end
 }
 
 // The letters, each with the range of glyphs that it's from.
 fn plain_letters(glyphs: [Glyph], keeps_dashes: Bool) -> List<(u8, Int, Int)> {
   var letters = List<(u8, Int, Int)>(), start = 0
   while start < glyphs.size {
-    var end = start + 1
-    while glyphs.get(end) is some(:acute | :dot_below) { end += 1 }
-    plain = glyphs[start..end].flat_map(glyph => copy glyph.plain.bytes)
-    for letter in plain.filter(c => not c.is_digit()) + plain.filter(c => c.is_digit()).sorted() {
+    end = past_accents(glyphs, start + 1)
+    for letter in glyphs[start].plain.bytes.filter(c => not c.is_digit()) {
       if keeps_dashes or letter != '-' { letters.push((letter, start, end)) }
     }
 
@@ -44,11 +52,17 @@ fn model(glyphs: [Glyph], passage: [Glyph]) -> Set<Int>? {
   keeps_dashes = try dashed.first() == '-' or try dashed.last() == '-'
   wanted = plain_letters(passage, keeps_dashes).map(letter => letter.0)
   letters = plain_letters(glyphs, keeps_dashes)
+  ends_with_acute = passage.map(glyph => glyph.plain).join("").replace("1", "").ends_with("2")
   var named = Set<Int>()
   for end in 1..=letters.size {
     tail = letters[..end].last_items(wanted.size)
     if tail.map(letter => letter.0) == wanted {
-      for at in tail[0].1..tail[tail.size - 1].2 { named.add(at) }
+      var after = tail[tail.size - 1].2
+      if ends_with_acute and glyphs.get(after) is some(:acute_sign) {
+        after = past_accents(glyphs, after + 1)
+      }
+
+      for at in tail[0].1..after { named.add(at) }
     }
   }
 
