@@ -306,10 +306,11 @@ fn Tile.is_mostly_in(self, others: [Tile]) -> Bool {
   2 * squares > @width * @height
 }
 
-// At these sizes, a copy that's centered on a tile has just the same center.
+// At these sizes, two tiles whose centers are close always overlap.
 fn Tile.is_copy_of(self, other: Tile) -> Bool {
-  is_centered =
-    2 * @x + @width == 2 * other.x + other.width and 2 * @y + @height == 2 * other.y + other.height
+  twice_right = 2 * @x + @width - 2 * other.x - other.width
+  twice_down = 2 * @y + @height - 2 * other.y - other.height
+  is_centered = 25 * (twice_right.pow(2) + twice_down.pow(2)) <= min(@height, other.height).pow(2)
   @letter == other.letter
     and (is_centered or (@is_mostly_in([other]) and other.is_mostly_in([self])))
 }
