@@ -16,12 +16,6 @@
   A blackout may hide something that isn't text, such as a signature, so a person has to decide.
 - **Should innocent text under a blackout be removed?** It isn't. It stays in the cleaned page, and
   the report quotes it, so that staff can see if it's a passage that they forgot to list.
-- **Should a passage match text that has lost its accents?** It doesn't, so withholding "Müller"
-  leaves "MULLER" and "MUELLER" in the cleaned page, and "Γιώργος" leaves its usual capitals,
-  "ΓΙΩΡΓΟΣ". List each spelling as a passage.
-- **Which other spellings should match?** These don't: an accent that's listed before its letter
-  ("M¨uller"), ´ or ′ for an apostrophe, another script's digits, dots in a number, and a control
-  character or an Arabic tatweel inside a word.
 - **Should `--cleaned` be refused if it's also standard output?** It isn't. With `--cleaned x > x`
   the report is lost, and with `--cleaned /dev/stdout` it follows the page that's to be released.
 
@@ -37,11 +31,19 @@
 
 ## Other rules that a user would notice
 - Matching treats a ligature as its letters, curly quotes as straight ones, and all dashes alike.
-  Accents count. If a passage matches part of a character, the whole character is withheld, with
-  any accents that follow it as characters of their own.
+  If a passage matches part of a character, the whole character is withheld.
+- An accent is any nonspacing mark that's left when Unicode takes a character apart (NFKD). That
+  includes the Greek iota subscript, Japanese voicing marks, and many Indic and Thai vowel signs.
+  The apostrophes are ' ‘ ’ ‚ ‛ ʼ ´ ` and ′. A passage that has only these, accents and spaces has
+  nothing to look for, and is refused.
+- The accents that follow an occurrence as characters of their own are withheld, as in "Zoe¨", even
+  if they're a row of ¯ in the next block. An accent before its first letter isn't, and nor is an
+  apostrophe at either end. A ´ that follows it is withheld only if the passage ends with an acute
+  accent, so "José" takes all of "Jose´", and "Ann" leaves the "´s" of "Ann´s".
 - The Turkish ı and İ match i, since each differs only by case from I or i.
 - Dashes aren't ignored in a passage that begins or ends with one, such as "-500".
-- The spaces and dashes inside a passage are withheld, and have to be covered like its letters.
+- The spaces, dashes, accents and apostrophes inside an occurrence are withheld, and have to be
+  covered like its letters.
 - A passage is also looked for with the copies left out, so "Bob" is found in bold text that's
   printed as "BBoobb". A letter that's printed at least twice as often as those beside it is also
   read as a double letter, since the "ff" in a bold "Jeff" may be a ligature with one box. That

@@ -68,8 +68,12 @@ with too large a shift, stays in the cleaned page. The limits are under "What el
   page, and turned clockwise about that point by `angle` degrees, from -360 to 360.
 - Numbers have at most four decimal places, and coordinates are from -100,000 to 100,000.
 - **Opacity** is from 0 to 1, and is 1 if it's left out. Only 1 hides anything.
-- A **text** passage withholds every occurrence, ignoring case, spaces and dashes, and may run from
-  one block into the next. So list blocks and characters in reading order.
+- A **text** passage withholds every occurrence, ignoring case, spaces, dashes, accents and
+  apostrophes. So "Müller" finds "MULLER" and "M¨uller", and "O'Brien" finds "OBRIEN". It may run
+  from one block into the next, so list blocks and characters in reading order.
+- **Other spellings have to be listed as passages of their own.** These don't match: "MUELLER" for
+  "Müller", "ø" for "o" or "ł" for "l", dots in a number, another script's digits, a separate ˆ, ˇ
+  or ʻ, and a control character or an Arabic tatweel inside a word.
 - A **span** withholds a range of one block's characters, counted from 1 as they are in the report.
 
 The cleaned page has the same format. Its `withhold` is empty, its blackouts are unchanged, and
@@ -128,8 +132,9 @@ Proved, for any run that finishes:
 The proofs take these as given, and they're only tested:
 - Turning an angle into a direction. It's rounded to nine places, and exact for quarter turns. No
   other rounding affects whether a box is covered or touched.
-- Which spellings count as the same: case, ligatures, accents, spaces and dashes. The search is
-  compared with a model on random text that has all of them.
+- Which spellings count as the same: case, ligatures, accents, apostrophes, spaces and dashes. The
+  search is compared with a model on random text that has all of them, which also checks which
+  characters count as accents that follow.
 - Measuring whether two characters are close enough to be copies. Areas are in floating point.
 - Finding the characters that are beneath withheld ones. That's compared with a count of squares,
   and with separate geometry at random angles. It's only proved that none is taken if every named

@@ -2,7 +2,7 @@
 // leave out, to read it as a person does.
 import ./copies { repeats }
 import ./page { Page, Place }
-import ./spelling { spelling }
+import ./spelling { is_gap }
 
 // A character and its later copies. `second` is the copy that's listed right after it, if any is.
 data Stack { first: Place, second: Place? = none, times: Int = 1, is_blank: Bool }
@@ -18,8 +18,7 @@ fn stacks_of(page: Page, repeated: Map<Place, Place>) -> List<Stack> {
       if places[at - 1] == stack.first { stack.second = place }
     } else {
       positions[place] = stacks.size
-      is_blank = spelling(page.text_at(place), keeps_dashes: false) is none
-      stacks.push(Stack { first: place, is_blank })
+      stacks.push(Stack { first: place, is_blank: is_gap(page.text_at(place)) })
     }
   }
 

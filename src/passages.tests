@@ -31,11 +31,17 @@ test marked {
   "O’Neil", "O'Neil"                    => "######"
   "Jose\u{301}, Jos\u{e9}", "JOS\u{c9}" => "#####, ####"
   "Gri\u{fb03}n", "griff"               => "####n"
-  "Oʼ‛", "O''"                          => "###"
+  "Oʼ‛K", "O''K"                        => "####"
+  "'Al's'", "'Al'"                      => "'##'s'"
+  "Zoe¨, Zoe¨", "Zoe"                   => "####, ####"
+  "¨Ozil", "Özil"                       => "¨####"
+  "Jose´, Jose's", "José"               => "#####, ####'s"
+  "Ann´s", "Ann"                        => "###´s"
+  "Søren, Soren", "Soren"               => "Søren, #####"
   "„Al“", `"Al"`                        => "####"
   "YILMAZ, Yılmaz", "Yılmaz"            => "######, ######"
   "DEMİR, DEMI\u{307}R", "Demir"        => "#####, ######"
-  "Żak, Zak", "żak"                     => "###, Zak"
+  "Żak, Zak", "żak"                     => "###, ###"
   "STRASSE", "Straße"                   => "#######"
   "121212", "1212"                      => "######"
   "asleep", "Lee"                       => "as###p"
@@ -53,7 +59,11 @@ test "a passage that names nothing is refused" {
     problem: :not_found,
   }
 
-  expect marked("Ann", each("", " \n")) fails BadPassage { index: 0, problem: :blank }
+  expect marked("Ann", each("", " \n", "'", "´ ¨\u{301}’")) fails BadPassage {
+    index: 0,
+    problem: :blank,
+  }
+
   bad = each(
     span(0, 1, 1),
     span(2, 1, 1),
@@ -122,6 +132,10 @@ test "a passage is still found if two of its letters share a box" {
 test "a passage is found if it's printed twice, and two of its letters share a box" {
   expect kept_of("Jeff,JJeeffff.", "01223445566667", "Jeff") == ",."
   expect kept_of("Jeff BBoobb.", "012234455667", "Jeff Bob") == "."
+}
+
+test "a bold double letter is found though it's only beside an apostrophe" {
+  expect kept_of("OO''ffff ", "001122223", "O'ff") == " "
 }
 
 test "one letter that's printed twice needn't be read as a double letter" {

@@ -1,9 +1,11 @@
 // Searches a page's text as one run, so that a passage can carry on into the next line or block.
 import ./page { Page, Place }
-import ./spelling { is_accent, spelling }
+import ./spelling { acute_sign, ends_with_acute, is_accent, spelling }
 
-// What to look for.
-pub data Query { letters: List<Char>, keeps_dashes: Bool } where not letters.is_empty()
+// What to look for. A ´ that follows an occurrence is the accent of "José", but the apostrophe of
+// "Ann´s", so it's only taken if the passage ends with that accent.
+pub data Query { letters: List<Char>, keeps_dashes: Bool, takes_acute_sign: Bool }
+  where not letters.is_empty()
 
 // Dashes are skipped like spaces, to find a name that's hyphenated at the end of a line, or a
 // number that's grouped another way. But a dash at either end, as in "-500", has to be removed too.
@@ -12,11 +14,12 @@ pub fn Query.of(passage: Str) -> Query? {
 
   dashed = try spelling(passage, keeps_dashes: true)
   keeps_dashes = dashed.first() == '-' or dashed.last() == '-'
-  Query { letters: try spelling(passage, keeps_dashes), keeps_dashes }
+  letters = try spelling(passage, keeps_dashes)
+  Query { letters, keeps_dashes, takes_acute_sign: ends_with_acute(passage) }
 }
 
-// A character, and the accents that follow it as characters of their own. They're spelled together,
-// since two accents on one letter may be listed in either order.
+// A character, and the accents that follow it as characters of their own. They're withheld
+// together.
 pub data Cluster { places: List<Place>, text: Text }
 
 // The clusters have just these places, in order, and the text that the page has there.
@@ -146,7 +149,11 @@ pub fn Reading.new(page: Page, places: [Place]) -> Reading {
 pub spec fn Reading.finds(self, query: Query, place: Place) -> Bool {
   spelled = if query.keeps_dashes { @with_dashes } else { @without_dashes }
   any at, cluster in @clusters {
-    cluster.places.has(place) and spelled.is_found_before(spelled.letters.size, at, query.letters)
+    cluster.places.has(place)
+      and (spelled.is_found_before(spelled.letters.size, at, query.letters)
+        or (query.takes_acute_sign
+          and cluster.text.starts_with(acute_sign)
+          and spelled.is_found_before(spelled.letters.size, at - 1, query.letters)))
   }
 }
 
@@ -170,10 +177,29 @@ fn places_in(clusters: [Cluster], chosen: Set<Int>) -> Set<Place> {
   found
 }
 
-// Returns the characters of every occurrence, with the spaces and dashes inside it.
+// Adds each ´ that comes right after a chosen cluster.
+fn with_acute_signs(clusters: [Cluster], chosen: Set<Int>) -> Set<Int> {
+  claim every at, cluster in clusters {
+    result.has(at)
+      == (chosen.has(at) or (chosen.has(at - 1) and cluster.text.starts_with(acute_sign)))
+  }
+
+  var found = chosen
+  for at, cluster in clusters {
+    if cluster.text.starts_with(acute_sign) and chosen.has(at - 1) { found.add(at) }
+  }
+
+  found
+}
+
+// Returns the characters of every occurrence, with all that's ignored inside it.
 pub fn Reading.matches(self, query: Query) -> Set<Place> {
   claim every place: Place { result.has(place) == @finds(query, place) }
 
   spelled = if query.keeps_dashes { @with_dashes } else { @without_dashes }
-  places_in(@clusters, spelled.occurrences(query.letters))
+  chosen = spelled.occurrences(query.letters)
+  places_in(
+    @clusters,
+    if query.takes_acute_sign { with_acute_signs(@clusters, chosen) } else { chosen },
+  )
 }
