@@ -324,3 +324,51 @@ test "a name is withheld with any apostrophe, or none" with scenarios {
     """
   with_page("", () => { expect released(original, report) == ["", "", "'  '"] })
 }
+
+test "the cleaned page doesn't give away the widths of a name's letters" with scenarios {
+  question = row(Frame { x: 92, y: 100 }, 10, [("?", 0, 5.56)])
+  original = Page {
+    blocks: [
+      row(Frame { x: 72, y: 100 }, 10, [("W", 0, 9.44)]),
+      row(Frame { x: 81.44, y: 100 }, 10, [("i", 0, 2.22)]),
+      row(Frame { x: 83.66, y: 100 }, 10, [("l", 0, 2.22)]),
+      row(Frame { x: 85.88, y: 100 }, 10, [("l", 0, 2.22)]),
+      question,
+    ],
+    blackouts: [Blackout { box: rect(70, 99, 90, 111) }],
+    withhold: [:text("Will")],
+    proposed: [
+      Proposed {
+        frame: Frame { x: 72, y: 100 },
+        box: rect(0, 0, 9.44, 10),
+        touches_other_text: false,
+      },
+    ],
+  }
+
+  report = """
+    PASS
+    Withheld characters: 4 (4 covered, 0 exposed)
+    Innocent characters obscured: 0
+    Proposed rectangles: 4 (0 flagged)
+
+    Covered but still present underneath (removed from the cleaned page):
+      block 1, character 1
+      block 2, character 1
+      block 3, character 1
+      block 4, character 1
+
+    Proposed rectangles:
+      block 1, character 1: box [0, 0, 9.44, 10] in frame x 72, y 100, angle 0
+      block 2, character 1: box [0, 0, 2.22, 10] in frame x 81.44, y 100, angle 0
+      block 3, character 1: box [0, 0, 2.22, 10] in frame x 83.66, y 100, angle 0
+      block 4, character 1: box [0, 0, 2.22, 10] in frame x 85.88, y 100, angle 0
+
+    """
+  with_page("", () => {
+    expect released(original, report) == ["", "", "", "", "?"]
+    expect read_file("clean.json") is some(written) and not written.contains("proposed")
+    expect cleaned_page().blocks == List.filled(4, Block { characters: [] }) + [question]
+    expect cleaned_page().blackouts == original.blackouts
+  })
+}
