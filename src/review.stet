@@ -1,5 +1,5 @@
 // Works out all that a run puts out, from one masked page.
-import ./masked { Masked }
+import ./masked { Masked, MaskedBlock }
 import ./page { Page, Proposed }
 import ./proposals { Proposal, do_touch, is_touched, is_within, propose }
 import ./report { flagged, rectangle_line }
@@ -71,4 +71,17 @@ pub fn review(page: Masked) -> Review {
   }
 
   Review { cleaned, report: report.write(findings, proposals), passes: report.passes(findings) }
+}
+
+// The blocks keep the same characters, and have the same frame if they keep any.
+spec fn keep_the_same(a: MaskedBlock, b: MaskedBlock) -> Bool {
+  a.cells.filter(cell => cell.text is not none) == b.cells.filter(cell => cell.text is not none)
+    and (a.frame == b.frame or every cell in a.cells { cell.text is none })
+}
+
+// Nothing in the cleaned page comes from a withheld character, or from an emptied block's frame.
+pub proof fn secrets_leave_no_trace(a: Masked, b: Masked) {
+  require a.blackouts == b.blackouts and a.blocks.size == b.blocks.size
+  require every at, block in a.blocks { keep_the_same(block, b.blocks[at]) }
+  claim review(a).cleaned == review(b).cleaned
 }
