@@ -1,9 +1,6 @@
 # Notes
 
 ## Open questions about the spec
-- **Should the cleaned page list the proposed rectangles?** It does. If each character has a block
-  or a line to itself, each gets its own rectangle, and their widths could spell out a short name.
-  So could the frames of the emptied blocks. The rectangles could go in the report alone.
 - **Should overprinted text be withheld if any way of reading it matches?** It is, so "1000" takes a
   bold "100", which is listed as "110000". And "Jeff" takes the next letter of "Jeff from", if its
   "ff" shares one box. The report lists what was taken. Trusting one reading could release a secret.
@@ -21,10 +18,11 @@
 
 ## Rules that must always hold
 1. A character is called covered only when opaque blackouts together hide its entire box.
-2. Withheld characters never appear in the cleaned page or the report.
-3. A proposed rectangle that touches other text is always flagged.
+2. Withheld characters never appear in the cleaned page or the report. Nothing in the cleaned page
+   comes from a withheld character's text or box, or from an emptied block's frame.
+3. A proposed rectangle that touches other text is always flagged in the report.
 4. The proposed rectangles hide every withheld character.
-5. Cleaning loses nothing else: every other character, and every blackout, stays as it was.
+5. Cleaning loses nothing else: every other character, and every blackout, stays at the same spot.
 6. If a passage can't be found, nothing is written, so a typing slip can't release a secret.
 7. The original page is never overwritten.
 8. A page passes only if every withheld character is covered, and no innocent text is obscured.
@@ -56,7 +54,7 @@
 - A proposed rectangle has no margin. It ends at innocent text, at the end of a line or a block, and
   at a gap that's wider than the line is high.
 - A flagged proposal doesn't turn a PASS into a FAIL, which judges only the blackouts as drawn.
-- A block that loses all its characters stays in the cleaned page, so blocks keep their numbers.
+- A block that had no characters to begin with has its frame reset too.
 - An unknown field is refused, and a well-formed `proposed` in the input is ignored. Error messages
   quote no values, and count from 0, as in `withhold[0]`.
 - A run that's refused leaves any earlier cleaned file as it was.

@@ -76,10 +76,13 @@ with too large a shift, stays in the cleaned page. The limits are under "What el
   or ʻ, and a control character or an Arabic tatweel inside a word.
 - A **span** withholds a range of one block's characters, counted from 1 as they are in the report.
 
-The cleaned page has the same format. Its `withhold` is empty, its blackouts are unchanged, and
-`proposed` lists each new rectangle's `frame`, `box` and `touches_other_text`. To adopt one, copy its
-frame and box into `blackouts`. The gaps still show where text was removed, and how wide it was.
-If each character has a block or a line to itself, `proposed` shows the width of every one.
+The cleaned page has the same format. Its `withhold` is empty, and its blackouts are unchanged. A
+block with no characters left keeps its place, but its frame is x 0, y 0, angle 0. The gaps and the
+blackouts still show where text was removed, and how wide it was.
+
+The proposed rectangles are only in the report, since their widths could spell out a name. To adopt
+one, copy its frame and box into `blackouts`. That releases its width, so if each character has a
+rectangle to itself, draw one over them all.
 
 ## What else is withheld
 
@@ -112,9 +115,10 @@ Proved, for any run that finishes:
   printed twice, an occurrence is a match with or without the repeats, which isn't always what a
   person would read.
 - **What's saved.** The cleaned page is the page that was read, without its passages and withheld
-  characters. It has all the others, in order and unchanged, and the frames and blackouts. Its JSON
-  reads back as the same page. It's saved only where `--cleaned` says, and only after the program
-  saw that this isn't the original.
+  characters. It has all the others, in order and at the same spot, and the blackouts. Nothing in it
+  comes from a withheld character or an emptied block's frame: two pages that differ only in those
+  are cleaned to the same page. Its JSON reads back as that page. It's saved only where `--cleaned`
+  says, and only after the program saw that this isn't the original.
 - **What's printed.** The report is made from a copy of that same page that has no text for the
   withheld characters. Apart from the help, nothing else goes to standard output.
 - **Cover.** A character is found to be covered only if every point inside its box is under an
@@ -123,11 +127,12 @@ Proved, for any run that finishes:
 - **The verdict.** PASS means that every withheld character is covered, and that no blackout with
   any opacity overlaps innocent text. Apart from the help, exit codes 0 and 1 mean that both outputs
   were written, and agree with the report's first line. With 2, neither was written.
-- **Proposals.** Every withheld character is wholly inside a proposed rectangle. A rectangle is for
-  a run of them in one block, with no innocent text listed between them. It has no margin, no level
-  line across it passes between its characters, and no gap in it is wider than it's high.
-- **Flags.** A rectangle that has any point in common with the box of innocent text is flagged in
-  the cleaned page, and has a FLAGGED line under it in the report.
+- **Proposals.** Every withheld character is wholly inside a rectangle that the report proposes. A
+  rectangle is for a run of them in one block, with no innocent text listed between them. It has no
+  margin, no level line across it passes between its characters, and no gap in it is wider than it's
+  high.
+- **Flags.** A rectangle that has any point in common with the box of innocent text has a FLAGGED
+  line under it in the report.
 
 The proofs take these as given, and they're only tested:
 - Turning an angle into a direction. It's rounded to nine places, and exact for quarter turns. No

@@ -44,11 +44,12 @@ test "a page whose blackouts fall short is still cleaned, and ends the run with 
   })
 }
 
-test "a proposal is flagged in both the cleaned page and the report" with scenarios {
+test "a proposal is flagged in the report, and isn't in the cleaned page" with scenarios {
   with_page(letter("An").encode(), () => {
-    expect run_command(command).stdout.contains(`FLAGGED: meets the edge of "n"`)
-    expect cleaned_page().proposed
-      == [Proposed { frame: Frame {}, box: rect(18, 0, 30, 10), touches_other_text: true }]
+    expect run_command(command).stdout.contains(
+      "box [18, 0, 30, 10] in frame x 0, y 0, angle 0\n    FLAGGED: meets the edge of \"n\""
+    )
+    expect cleaned_page().proposed is none
   })
 }
 

@@ -1,6 +1,6 @@
 // A page with the withheld text taken out. All output is made from this and never from the
 // original, so the code that writes it has no withheld text to leak.
-import ./page { Blackout, Block, Character, Frame, Page, Place, Proposed, Rect }
+import ./page { Blackout, Block, Character, Frame, Page, Place, Rect }
 
 // A withheld character keeps its box, which has to be checked, but has no text.
 pub data Cell { text: Text?, box: Rect }
@@ -43,35 +43,30 @@ fn mask_block(content: Block, block: Size, withheld: Set<Place>) -> MaskedBlock 
   MaskedBlock { frame: content.frame, cells }
 }
 
-// The page to release. A withheld character's box goes too, since its width hints at the letter.
-pub fn Masked.cleaned(self, proposed: [Proposed]) -> Page {
-  claim result.withhold.is_empty()
-    and result.blackouts == @blackouts
-    and identical(result.proposed, proposed)
-  claim result.blocks.size == @blocks.size
-  claim every block, content in @blocks {
-    result.blocks[block].frame == content.frame
-      and result.blocks[block].characters.map(kept => Cell { text: kept.text, box: kept.box })
-        == content.cells.filter(cell => cell.text is not none)
-  }
+// The block has just the characters that aren't withheld, in the same spot. If there are none, its
+// frame could only say where a secret was, so that's reset.
+spec fn is_cleaning(block: Block, content: MaskedBlock) -> Bool {
+  block.characters.map(kept => Cell { text: kept.text, box: kept.box })
+      == content.cells.filter(cell => cell.text is not none)
+    and block.frame == if block.characters.is_empty() { Frame {} } else { content.frame }
+}
 
-  Page {
-    blocks: @blocks.map(clean_block),
-    blackouts: @blackouts,
-    withhold: [],
-    proposed: copy proposed,
-  }
+// The page to release. A withheld character's box goes too, since its width hints at the letter.
+pub fn Masked.cleaned(self) -> Page {
+  claim result.withhold.is_empty() and result.blackouts == @blackouts and result.proposed is none
+  claim result.blocks.size == @blocks.size
+  claim every block, content in @blocks { is_cleaning(result.blocks[block], content) }
+
+  Page { blocks: @blocks.map(clean_block), blackouts: @blackouts, withhold: [] }
 }
 
 fn clean_block(content: MaskedBlock) -> Block {
-  claim result.frame == content.frame
-  claim result.characters.map(kept => Cell { text: kept.text, box: kept.box })
-    == content.cells.filter(cell => cell.text is not none)
+  claim is_cleaning(result, content)
 
   var characters = List<Character>()
   for cell in content.cells {
     if cell.text is some(text) { characters.push(Character { text, box: cell.box }) }
   }
 
-  Block { frame: content.frame, characters }
+  Block { frame: if characters.is_empty() { Frame {} } else { content.frame }, characters }
 }

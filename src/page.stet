@@ -23,7 +23,7 @@ pub data Character { text: Text, box: Rect }
 pub data Block { frame: Frame = Frame {}, characters: List<Character> }
 pub data Blackout { frame: Frame = Frame {}, box: Rect, opacity: Opacity = 1 }
 
-// A cleaned page lists these for a person to consider. They aren't drawn, so they hide nothing.
+// Older cleaned pages list these, so they're still read. They aren't drawn, and hide nothing.
 pub data Proposed { frame: Frame, box: Rect, touches_other_text: Bool }
 
 // Blocks and characters are counted from 1, and both ends are included.
@@ -35,10 +35,10 @@ pub data Page {
   blocks: List<Block>,
   blackouts: List<Blackout>,
   withhold: List<Passage>,
-  proposed: List<Proposed> = [],
+  proposed: List<Proposed>? = none,
 }
 
-pub Page is Json
+pub Page is Json { null_is_none = false }
 
 // A block and a character in it, both counted from 0.
 pub data Place { block: Size, index: Size }

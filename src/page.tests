@@ -43,3 +43,10 @@ test "a complaint doesn't quote the page" {
   message = problem(`{"blocks":[],"blackouts":[],"withhold":[` + passages + "]}")
   expect message != "none" and not message.contains("Ann")
 }
+
+test "an older cleaned page is still read, if its proposals are well formed" {
+  start = `{"blocks":[],"blackouts":[],"withhold":[],"proposed":`
+  listed = each("[]", `[{"frame":{},"box":[0,0,1,1],"touches_other_text":true}]`)
+  expect problem(start + listed + "}") == "none"
+  expect problem(start + each("null", "[1]") + "}").starts_with("proposed")
+}

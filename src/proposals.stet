@@ -1,7 +1,7 @@
 // Proposes tidy rectangles to replace the hand-drawn ones: one for each run of withheld characters
 // on a line, turned as its block is.
 import ./nearby { Entry, Index }
-import ./page { Coordinate, Frame, Place, Proposed, Rect }
+import ./page { Coordinate, Frame, Place, Rect }
 import ./region { Point }
 import ./shape { Shape, is_on }
 import ./survey { Finding, is_innocent }
@@ -245,14 +245,6 @@ fn Proposal.new(run: Run, blocks: [List<Finding>], index: Index) -> Proposal {
 
   shape = Shape(run.frame, run.box)
   Proposal { run, contacts: contacts_in(findings_near(shape, blocks, index), shape) }
-}
-
-// The form that the cleaned page has.
-pub fn Proposal.written(self) -> Proposed {
-  claim result.frame == @run.frame and result.box == @run.box
-  claim result.touches_other_text == (@contacts.size > 0)
-
-  Proposed { frame: @run.frame, box: @run.box, touches_other_text: @is_flagged() }
 }
 
 fn propose_for(block: [Finding], blocks: [List<Finding>], index: Index) -> List<Proposal> {

@@ -70,7 +70,7 @@ test "a proposal is flagged just when a neighbor reaches it" (x: Shift, y: Shift
   neighbor = Character { text: "a", box: rect(Points(x), Points(y), Points(x + 6), Points(y + 10)) }
   proposals =
     propose(survey(masked_page([Block { frame, characters: [neighbor] }, line("#", frame)])))
-  expect proposals[0].written().touches_other_text == (x.abs() <= 6 and y.abs() <= 10)
+  expect proposals[0].is_flagged() == (x.abs() <= 6 and y.abs() <= 10)
 }
 
 // A character on a coarse grid, so that edges often meet and heights often tie.

@@ -194,6 +194,7 @@ fn summary(blocks: [List<Finding>], proposals: [Proposal]) -> Text {
 
 pub fn write(blocks: [List<Finding>], proposals: [Proposal]) -> Text {
   claim result.starts_with(if passes(blocks) { "PASS\n" } else { "FAIL\n" })
+  claim every proposal in proposals { result.contains(rectangle_line(proposal.run)) }
   claim every proposal in proposals {
     if proposal.contacts.size > 0 { result.bytes.contains(flagged(rectangle_line(proposal.run))) }
   }

@@ -1,7 +1,7 @@
 // Works out all that a run puts out, from one masked page.
 import ./masked { Masked, MaskedBlock }
-import ./page { Page, Proposed }
-import ./proposals { Proposal, do_touch, is_touched, is_within, propose }
+import ./page { Page }
+import ./proposals { Proposal, Run, do_touch, is_touched, is_within, propose }
 import ./report { flagged, rectangle_line }
 import ./survey { Finding, describes, is_blacked_out, is_innocent, is_unobscured, survey }
 
@@ -19,30 +19,28 @@ spec fn is_well_drawn(page: Masked) -> Bool {
   }
 }
 
-spec fn hide_all_withheld(rectangles: [Proposed], page: Masked) -> Bool {
+spec fn hide_all_withheld(proposals: [Proposal], page: Masked) -> Bool {
   every block in page.blocks {
     every cell in block.cells {
-      cell.text is not none or any rectangle in rectangles {
-        rectangle.frame == block.frame and is_within(cell.box, rectangle.box)
+      cell.text is not none or any proposal in proposals {
+        proposal.run.frame == block.frame and is_within(cell.box, proposal.run.box)
       }
     }
   }
 }
 
-spec fn is_flagged_or_clear(rectangle: Proposed, page: Masked) -> Bool {
+spec fn is_clear(run: Run, page: Masked) -> Bool {
   opaque
 
-  rectangle.touches_other_text or every block in page.blocks {
+  every block in page.blocks {
     every cell in block.cells {
-      not (is_innocent(cell.text)
-        and do_touch(rectangle.frame, rectangle.box, block.frame, cell.box))
+      not (is_innocent(cell.text) and do_touch(run.frame, run.box, block.frame, cell.box))
     }
   }
 }
 
 pub fn review(page: Masked) -> Review {
-  claim result.cleaned == page.cleaned(result.cleaned.proposed)
-  claim result.cleaned.proposed.size == propose(survey(page)).size
+  claim result.cleaned == page.cleaned()
   claim result.report == report.write(survey(page), propose(survey(page)))
   claim result.passes == report.passes(survey(page))
 
@@ -50,27 +48,28 @@ pub fn review(page: Masked) -> Review {
   claim result.report.starts_with(if result.passes { "PASS\n" } else { "FAIL\n" })
   claim if result.passes { is_well_drawn(page) }
 
-  // The cleaned page's rectangles are the proposals. They hide every withheld character, and one
-  // that touches innocent text is flagged both there and in the report.
-  claim hide_all_withheld(result.cleaned.proposed, page)
-  claim every index, proposal in propose(survey(page)) {
-    result.cleaned.proposed[index] == proposal.written()
-      and if result.cleaned.proposed[index].touches_other_text {
-        result.report.bytes.contains(flagged(rectangle_line(proposal.run)))
-      }
+  // The proposals hide every withheld character. Each is in the report, where one that touches
+  // innocent text is flagged.
+  claim hide_all_withheld(propose(survey(page)), page)
+  claim every proposal in propose(survey(page)) {
+    result.report.contains(rectangle_line(proposal.run))
+      and (is_clear(proposal.run, page)
+        or result.report.bytes.contains(flagged(rectangle_line(proposal.run))))
   }
-
-  claim every _, rectangle in result.cleaned.proposed { is_flagged_or_clear(rectangle, page) }
 
   findings = survey(page)
   proposals = propose(findings)
-  written = proposals.map(proposal => proposal.written())
-  cleaned = page.cleaned(written)
-  prove every index, rectangle in cleaned.proposed { is_flagged_or_clear(rectangle, page) } by {
-    no_contact_means_clear(rectangle, proposals[index], findings, page)
+  prove every proposal in proposals {
+    proposal.contacts.size > 0 or is_clear(proposal.run, page)
+  } by {
+    no_contact_means_clear(proposal, findings, page)
   }
 
-  Review { cleaned, report: report.write(findings, proposals), passes: report.passes(findings) }
+  Review {
+    cleaned: page.cleaned(),
+    report: report.write(findings, proposals),
+    passes: report.passes(findings),
+  }
 }
 
 // The blocks keep the same characters, and have the same frame if they keep any.
@@ -83,5 +82,7 @@ spec fn keep_the_same(a: MaskedBlock, b: MaskedBlock) -> Bool {
 pub proof fn secrets_leave_no_trace(a: Masked, b: Masked) {
   require a.blackouts == b.blackouts and a.blocks.size == b.blocks.size
   require every at, block in a.blocks { keep_the_same(block, b.blocks[at]) }
-  claim review(a).cleaned == review(b).cleaned
+  claim if review(a) returns first {
+    if review(b) returns second { first.cleaned == second.cleaned }
+  }
 }

@@ -13,7 +13,9 @@ import re
 import subprocess
 
 TEXT = "ABCDEFwxyz"
+EMPTIED = {"frame": {"x": 0, "y": 0, "angle": 0}, "characters": []}
 PERCENT = r"(under |over )?([\d.]+)%"
+PROPOSAL = r"^  block \d+, character 1: box (.*) in frame x (.*), y (.*), angle (.*)\n((?:    .*\n)*)"
 WITHHELD_LINES = {
     "covered": "",
     "partly": f": {PERCENT} shows, within .*",
@@ -117,7 +119,7 @@ def run(characters, blackouts):
     command = [os.environ["PROGRAM"], "page.json", "--cleaned", "clean.json"]
     outcome = subprocess.run(command, capture_output=True, text=True)
     with open("clean.json") as file:
-        return outcome.returncode, outcome.stdout, json.load(file)["proposed"]
+        return outcome.returncode, outcome.stdout, page, json.load(file)
 
 
 def withheld_of(characters, shapes):
@@ -173,29 +175,31 @@ def check_characters(report, shapes, withheld, blackouts):
     return exposed, obscured
 
 
-def check_proposals(report, proposed, characters, shapes, withheld):
+def check_proposals(report, characters, shapes, withheld):
     """Returns the number that are flagged."""
-    entries = re.findall(r"^  block \d+, character 1: box .*\n((?:    .*\n)*)", report, re.M)
-    assert len(entries) == len(proposed) == len(withheld)
-    for at, index in enumerate(withheld):
-        frame, box = characters[index]
+    entries = re.findall(PROPOSAL, report, re.M)
+    assert len(entries) == len(withheld)
+    for index, (box, x, y, angle, flagged) in zip(withheld, entries):
+        frame = {"x": float(x), "y": float(y), "angle": float(angle)}
+        assert (frame, json.loads(box)) == characters[index]
         flags = "".join(
             f'    FLAGGED: overlaps "{TEXT[other]}" at block {other + 1}, character 1\n'
             for other in range(6, 10)
             if other not in withheld and areas(shapes[index], [shapes[other]])[0] > 0
         )
         seen["flagged", bool(flags)] += 1
-        assert entries[at] == flags, index
-        assert proposed[at] == {"frame": frame, "box": box, "touches_other_text": bool(flags)}
-    return sum(bool(entry) for entry in entries)
+        assert flagged == flags, index
+    return sum(bool(entry[-1]) for entry in entries)
 
 
 def check(characters, blackouts):
-    exit_code, report, proposed = run(characters, blackouts)
+    exit_code, report, original, cleaned = run(characters, blackouts)
     shapes = [edges(*character) for character in characters]
     withheld = withheld_of(characters, shapes)
     exposed, obscured = check_characters(report, shapes, withheld, blackouts)
-    flagged = check_proposals(report, proposed, characters, shapes, withheld)
+    flagged = check_proposals(report, characters, shapes, withheld)
+    kept = [EMPTIED if at in withheld else block for at, block in enumerate(original["blocks"])]
+    assert cleaned == {"blocks": kept, "blackouts": original["blackouts"], "withhold": []}
     seen["exposes, obscures", exposed > 0, obscured > 0] += 1
     assert exit_code == (1 if exposed or obscured else 0)
     assert report.splitlines()[:4] == [
