@@ -26,6 +26,17 @@ ln -s empty.json link.json
 expect_exit 2 "$PROGRAM" empty.json --cleaned link.json
 expect_text err overwrite
 
+cat > ann.json <<'END'
+{"blocks": [{"frame": {"x": 72, "y": 100, "angle": 0}, "characters": [
+  {"text": "A", "box": [0, 0, 6, 10]}, {"text": "n", "box": [6, 0, 12, 10]},
+  {"text": "n", "box": [12, 0, 18, 10]}]}], "blackouts": [], "withhold": [{"text": "Ann"}]}
+END
+for cleaned in /dev/stdout out; do
+  expect_exit 2 "$PROGRAM" ann.json --cleaned "$cleaned"
+  expect_text err --cleaned
+  [ ! -s out ] || { echo "--cleaned $cleaned wrote: $(cat out)"; exit 1; }
+done
+
 expect_exit 2 "$PROGRAM" missing --cleaned clean.json
 expect_text err 'no such file or folder'
 
