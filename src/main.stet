@@ -13,6 +13,12 @@ claim before io.save(path, _, _) {
     and any read_masked(original) returned _ { io.is_same_file(original, path) returned false }
 }
 
+// Nor is it saved where the report goes, unless both are thrown away.
+claim before io.save(path, _, _) {
+  io.is_same_file(path, standard_output()) returned false
+    or io.is_same_file(path, null_device()) returned true
+}
+
 // What's saved and what's printed are the review of the page that the command line names, with the
 // withheld characters masked. The report only follows a save that worked.
 claim before io.save(path, contents, _) {
@@ -61,6 +67,9 @@ fn read_masked(path: Path) -> masked.Masked {
 
   masked.mask(original, withheld)
 }
+
+fn standard_output() -> Path { "/dev/stdout" }
+fn null_device() -> Path { "/dev/null" }
 
 // Returns true if the blackouts pass.
 fn run(options: Options) -> Bool {
