@@ -13,8 +13,6 @@
   A blackout may hide something that isn't text, such as a signature, so a person has to decide.
 - **Should innocent text under a blackout be removed?** It isn't. It stays in the cleaned page, and
   the report quotes it, so that staff can see if it's a passage that they forgot to list.
-- **Should `--cleaned` be refused if it's also standard output?** It isn't. With `--cleaned x > x`
-  the report is lost, and with `--cleaned /dev/stdout` it follows the page that's to be released.
 
 ## Rules that must always hold
 1. A character is called covered only when opaque blackouts together hide its entire box.
@@ -24,7 +22,7 @@
 4. The proposed rectangles hide every withheld character.
 5. Cleaning loses nothing else: every other character, and every blackout, stays at the same spot.
 6. If a passage can't be found, nothing is written, so a typing slip can't release a secret.
-7. The original page is never overwritten.
+7. The original page is never overwritten, and the report never goes out with the cleaned page.
 8. A page passes only if every withheld character is covered, and no innocent text is obscured.
 
 ## Other rules that a user would notice
@@ -57,4 +55,5 @@
 - A block that had no characters to begin with has its frame reset too.
 - An unknown field is refused, and a well-formed `proposed` in the input is ignored. Error messages
   quote no values, and count from 0, as in `withhold[0]`.
+- `--cleaned /dev/tty` is refused whenever standard output is a terminal.
 - A run that's refused leaves any earlier cleaned file as it was.

@@ -42,8 +42,8 @@ The report goes to standard output. For that example, it's:
 | 3 | The cleaned page or the report couldn't be written |
 
 Release the cleaned page and never the original, even after a PASS. Keep the report private: it
-quotes obscured text that nobody listed, which may be a secret that was forgotten. So give
-`--cleaned` a file of its own, and not the one that the report goes to.
+quotes obscured text that nobody listed, which may be a secret that was forgotten. So a `--cleaned`
+that leads to the same place as standard output is refused, unless that's /dev/null.
 
 A PASS only judges the occurrences that were found. One that's spelled another way, or printed twice
 with too large a shift, stays in the cleaned page. The limits are under "What else is withheld".
@@ -118,7 +118,8 @@ Proved, for any run that finishes:
   characters. It has all the others, in order and at the same spot, and the blackouts. Nothing in it
   comes from a withheld character or an emptied block's frame: two pages that differ only in those
   are cleaned to the same page. Its JSON reads back as that page. It's saved only where `--cleaned`
-  says, and only after the program saw that this isn't the original.
+  says, and only after the program saw that this isn't the original, and is either /dev/null or not
+  standard output.
 - **What's printed.** The report is made from a copy of that same page that has no text for the
   withheld characters. Apart from the help, nothing else goes to standard output.
 - **Cover.** A character is found to be covered only if every point inside its box is under an
@@ -154,6 +155,7 @@ Also only tested:
 - Exactly where one proposed rectangle ends and the next begins.
 - The rest of the report: that it lists each exposed, covered and obscured character, which text a
   flag names, and all the wording.
+- That standard output is recognized by any of its names, as a file, a pipe, a socket or a terminal.
 - That error messages quote no values from the page, and that a failed save leaves no partial file.
 
 A page of 100,000 characters and 5,000 blackouts takes about a second. The time grows with the

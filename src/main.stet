@@ -71,17 +71,36 @@ fn read_masked(path: Path) -> masked.Masked {
 fn standard_output() -> Path { "/dev/stdout" }
 fn null_device() -> Path { "/dev/null" }
 
-// Returns true if the blackouts pass.
-fn run(options: Options) -> Bool {
-  safe = read_masked(options.page.path())
-  is_same = io.is_same_file(options.page.path(), options.cleaned.path()) catch e {
+// True if what's saved at this path would be mixed with the report, or would replace it.
+fn leads_to_report(path: Path) -> Bool {
+  if io.is_same_file(path, null_device()) { return false }
+
+  // /dev/tty is a device of its own, which stands for the terminal.
+  io.is_same_file(path, standard_output())
+    or (Terminal.is_terminal(:output) and io.is_same_file(path, "/dev/tty"))
+}
+
+fn check_destination(original: Path, cleaned: Path) {
+  (is_original, is_report) = (
+    io.is_same_file(original, cleaned),
+    leads_to_report(cleaned),
+  ) catch e {
     fail Failure.write_failed("{e}")
   }
 
-  if is_same {
+  if is_original {
     fail Failure.refused("--cleaned would overwrite the original page")
   }
 
+  if is_report {
+    fail Failure.refused("--cleaned leads to standard output, where the private report goes")
+  }
+}
+
+// Returns true if the blackouts pass.
+fn run(options: Options) -> Bool {
+  safe = read_masked(options.page.path())
+  check_destination(options.page.path(), options.cleaned.path())
   outcome = review(safe)
   io.save(options.cleaned.path(), outcome.cleaned.encode()) catch e {
     fail Failure.write_failed("{e}")
