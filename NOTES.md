@@ -1,18 +1,7 @@
 # Notes
 
 ## Open questions about the spec
-- **Should overprinted text be withheld if any way of reading it matches?** It is, so "1000" takes a
-  bold "100", which is listed as "110000". And "Jeff" takes the next letter of "Jeff from", if its
-  "ff" shares one box. The report lists what was taken. Trusting one reading could release a secret.
-- **Should a passage match inside a longer word?** It does, so withholding "Lee" also takes three
-  letters out of "sleep". Many pages have no space characters to find words by, and removing too
-  much is the safer mistake. Give the passage by its position to be exact.
-- **Does a rectangle touch a character if they only share an edge or a corner?** It does, so the
-  comma just after a name flags that name's rectangle.
-- **Should the proposed rectangles replace the hand-drawn ones in the cleaned page?** They don't.
-  A blackout may hide something that isn't text, such as a signature, so a person has to decide.
-- **Should innocent text under a blackout be removed?** It isn't. It stays in the cleaned page, and
-  the report quotes it, so that staff can see if it's a passage that they forgot to list.
+None.
 
 ## Rules that must always hold
 1. A character is called covered only when opaque blackouts together hide its entire box.
@@ -26,6 +15,8 @@
 8. A page passes only if every withheld character is covered, and no innocent text is obscured.
 
 ## Other rules that a user would notice
+- A text passage matches inside words, so withholding "Lee" also takes three letters out of "sleep".
+  Give the passage by its position to be exact.
 - Matching treats a ligature as its letters, curly quotes as straight ones, and all dashes alike.
   If a passage matches part of a character, the whole character is withheld.
 - An accent is any nonspacing mark that's left when Unicode takes a character apart (NFKD). That
@@ -44,13 +35,21 @@
   printed as "BBoobb". A letter that's printed at least twice as often as those beside it is also
   read as a double letter, since the "ff" in a bold "Jeff" may be a ligature with one box. That
   misses a plain "Jeff" that runs straight into a bold word, if the passage has both.
+- Any reading of overprinted text may match, so "1000" takes a bold "100", which is listed as
+  "110000". And "Jeff" takes the next letter of "Jeff from", if its "ff" shares one box.
+- A character is withheld for lying within the withheld boxes even if it's a space.
 - White space isn't innocent text, so covering or touching it isn't reported. A character whose
   text is empty is innocent text.
 - Innocent text counts as obscured under any blackout whose opacity is above 0.
+- Unlisted text under a blackout stays in the cleaned page, and the report quotes it, so that staff
+  can see if it's a passage that they forgot.
 - The report measures neighboring characters that fared alike together, since the widths of single
   withheld characters could spell them out. Its positions are those in the original page.
 - A proposed rectangle has no margin. It ends at innocent text, at the end of a line or a block, and
   at a gap that's wider than the line is high.
+- A rectangle touches a character even if they only share an edge or a corner, so the comma just
+  after a name flags that name's rectangle. Two copies have to share some area.
+- Proposals don't replace the blackouts, which may hide something that isn't text.
 - A flagged proposal doesn't turn a PASS into a FAIL, which judges only the blackouts as drawn.
 - A block that had no characters to begin with has its frame reset too.
 - An unknown field is refused, and a well-formed `proposed` in the input is ignored. Error messages

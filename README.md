@@ -46,7 +46,7 @@ quotes obscured text that nobody listed, which may be a secret that was forgotte
 that leads to the same place as standard output is refused, unless that's /dev/null.
 
 A PASS only judges the occurrences that were found. One that's spelled another way, or printed twice
-with too large a shift, stays in the cleaned page. The limits are under "What else is withheld".
+with too large a shift, stays in the cleaned page. The known cases are listed below.
 
 ## The page description
 
