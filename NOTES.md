@@ -17,8 +17,8 @@ None.
 ## Other rules that a user would notice
 - A text passage matches inside words, so withholding "Lee" also takes three letters out of "sleep".
   Give the passage by its position to be exact.
-- Matching treats a ligature as its letters, curly quotes as straight ones, and all dashes alike.
-  If a passage matches part of a character, the whole character is withheld.
+- Matching treats a ligature as its letters, curly double quotes as straight ones, and all dashes
+  alike. If a passage matches part of a character, the whole character is withheld.
 - An accent is any nonspacing mark that's left when Unicode takes a character apart (NFKD). That
   includes the Greek iota subscript, Japanese voicing marks, and many Indic and Thai vowel signs.
   The apostrophes are ' ‘ ’ ‚ ‛ ʼ ´ ` and ′. A passage that has only these, accents and spaces has

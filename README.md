@@ -93,7 +93,7 @@ check the report and the cleaned page. A box's height is its bottom less its top
 text and an overlapping box. Either the two share more than half of each box, or their centers are
 no farther apart than a tenth of the smaller height.
 - It misses a printing that's shifted by the letter's whole width, or by both half of its width and
-  over a tenth of its height. A bold name with such a letter isn't found by its text at all.
+  over a tenth of its height. A name that's printed so, a letter at a time, may not be found at all.
 - It takes a real double letter for a copy, if the two boxes overlap and are that close.
 
 **A second layer**, such as a scan's, may read differently. So once the named characters and their
@@ -159,4 +159,5 @@ Also only tested:
 - That error messages quote no values from the page, and that a failed save leaves no partial file.
 
 A page of 100,000 characters and 5,000 blackouts takes about a second. The time grows with the
-number of characters times the number of blackouts and text passages.
+number of characters times the number of blackouts and text passages. A watermark across that many
+withheld characters takes another second, and 5,000 printings of two texts in one spot take two.
