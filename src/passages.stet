@@ -86,6 +86,7 @@ fn text_places(readings: [Reading], text: Str) -> Set<Place> {
   }
 
   if found.is_empty() { fail Problem.not_found }
+  prove is_in_text(found.keys()[0], text, readings)
   found
 }
 

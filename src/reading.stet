@@ -147,6 +147,8 @@ pub fn Reading.new(page: Page, places: [Place]) -> Reading {
 }
 
 pub spec fn Reading.finds(self, query: Query, place: Place) -> Bool {
+  opaque
+
   spelled = if query.keeps_dashes { @with_dashes } else { @without_dashes }
   any at, cluster in @clusters {
     cluster.places.has(place)
