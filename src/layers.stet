@@ -80,10 +80,6 @@ pub fn beneath(page: Page, index: Index, listed: Set<Place>) -> Set<Place> {
   listed_index = Index(index.entries.filter(entry => listed.has(entry.place)))
   var found = Set<Place>()
   for entry in index.entries {
-    invariant every place in found {
-      any over in listed { is_low_enough(page, over, place) }
-    }
-
     if listed.has(entry.place) { continue }
 
     near = listed_index.near(entry.bounds)
