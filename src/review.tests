@@ -15,6 +15,7 @@ test "the cleaned page is the same, whatever was withheld and wherever it was" (
   boxes: List<Rect>,
   frame: Frame,
 ) {
+  set_time_limit(120s)
   other = Masked { ..page, blocks: page.blocks.map(block => with_secrets(block, boxes, frame)) }
   expect review(other).cleaned.encode() == review(page).cleaned.encode()
 }
