@@ -1,7 +1,9 @@
 # Notes
 
 ## Open questions about the spec
-None.
+- Should a word run on past a letter's copy? The ticket passes over accents alone, so it doesn't.
+  Bold "Also" that's listed as "AAllssoo" then has a whole "Al" in it, which that entry withholds.
+  This loses innocent text, but releases nothing.
 
 ## Rules that must always hold
 1. A character is called covered only when opaque blackouts together hide its entire box.
@@ -10,9 +12,15 @@ None.
 3. A proposed rectangle that touches other text is always flagged in the report.
 4. The proposed rectangles hide every withheld character.
 5. Cleaning loses nothing else: every other character, and every blackout, stays at the same spot.
-6. If a passage can't be found, nothing is written, so a typing slip can't release a secret.
-7. The original page is never overwritten, and the report never goes out with the cleaned page.
+6. If a passage can't be found, nothing is written, so a typing slip can't release a secret. A
+   list's entry needn't be found, but the report says if it wasn't.
+7. The original page and the list are never overwritten, and the report never goes out with the
+   cleaned page.
 8. A page passes only if every withheld character is covered, and no innocent text is obscured.
+9. Every occurrence of a list's entry is either removed from the cleaned page or pointed out in the
+   report.
+10. A list only ever adds to what the page's own passages withhold.
+11. No message quotes the list.
 
 ## Other rules that a user would notice
 - A text passage matches inside words, so withholding "Lee" also takes three letters out of "sleep".
@@ -56,3 +64,16 @@ None.
   quote no values, and count from 0, as in `withhold[0]`.
 - `--cleaned /dev/tty` is refused whenever standard output is a terminal.
 - A run that's refused leaves any earlier cleaned file as it was.
+- A list's lines end with LF or CR LF, and it may begin with a byte order mark. A line is blank if it
+  has only white space. `keep:` has to be in lower case with nothing before it, or the line is an
+  entry. A list that has only phrases has no entries.
+- An entry's letters and digits are counted as they're matched, so ß is two and an accent is none.
+- In a word, a letter that has case is one in Unicode's Lu, Ll or Lt, and a digit is one in Nd. So ™
+  and ² end a word. So do ´, a soft hyphen and a character whose text is empty.
+- A word runs on past an accent that's a character of its own, whether the letters on both sides are
+  close to each other or close to the accent.
+- In overprinted text, each reading has its own occurrences and words. One that's whole in any
+  reading is withheld, and a phrase spares what's between its first and last letters in any reading.
+  A bold word may be pointed out twice, at a letter and at its copy.
+- An entry of six or more letters and digits is only ever kept as "spared", even inside a word.
+- Occurrences that begin in one character and are kept for different reasons get a line each.
