@@ -1,5 +1,5 @@
 // Rectangles as they lie on the page, at any angle.
-import ./page { Angle, Degrees, Frame, Rect }
+import ./page { Angle, Coordinate, Degrees, Frame, Rect }
 import ./region { Component, Point, Region, Side }
 
 // The length of a Direction.
@@ -132,13 +132,18 @@ pub fn Shape.new(frame: Frame, box: Rect) -> Shape {
 // The box's own height in units, however it's turned.
 pub fn Shape.height(self) -> Int { @box.bottom.units - @box.top.units }
 
-// Where the center is on the page, multiplied by twice `one` so that it's whole.
-fn Shape.center(self) -> (i128, i128) {
+// A point on the page, multiplied by twice `one` so that it's whole.
+type Spot = (i128, i128)
+
+// The point that's halfway up the box, and halfway between these two x's of its frame.
+fn Shape.midway(self, from: Coordinate, to: Coordinate) -> Spot {
   Direction { cos, sin } = direction(@frame.angle)
-  x = i128(@box.left.units + @box.right.units)
+  x = i128(from.units + to.units)
   y = i128(@box.top.units + @box.bottom.units)
   (2 * one * @frame.x.units + cos * x - sin * y, 2 * one * @frame.y.units + sin * x + cos * y)
 }
+
+fn Shape.center(self) -> Spot { @midway(@box.left, @box.right) }
 
 // Rounding may leave a direction a little longer than `one`. This is the square of its length.
 fn Shape.stretch(self) -> Int {
@@ -146,17 +151,25 @@ fn Shape.stretch(self) -> Int {
   cos * cos + sin * sin
 }
 
-// True if the centers are no farther apart than a tenth of the smaller height. It allows for the
-// stretch, so that a shift of just a tenth counts at every angle.
-pub fn Shape.is_centered_on(self, other: Shape) -> Bool {
-  ((x, y), (other_x, other_y)) = (@center(), other.center())
-  (dx, dy) = (x - other_x, y - other_y)
-  height = i128(min(@height(), other.height()))
+// True if a spot on each shape is no farther from the other than a tenth of the smaller height. It
+// allows for the stretch, so that a shift of just a tenth counts at every angle.
+fn are_close(a: Shape, on_a: Spot, b: Shape, on_b: Spot) -> Bool {
+  (dx, dy) = (on_a.0 - on_b.0, on_a.1 - on_b.1)
+  height = i128(min(a.height(), b.height()))
 
-  // Centers that are this far apart could overflow below.
+  // Spots that are this far apart could overflow below.
   if max(dx.abs(), dy.abs()) > height * one / 4 { return false }
 
-  25 * (dx * dx + dy * dy) <= height * height * max(one * one, max(@stretch(), other.stretch()))
+  25 * (dx * dx + dy * dy) <= height * height * max(one * one, max(a.stretch(), b.stretch()))
+}
+
+pub fn Shape.is_centered_on(self, other: Shape) -> Bool {
+  are_close(self, @center(), other, other.center())
+}
+
+// True if the middle of this box's right edge is close to the middle of the next one's left edge.
+pub fn Shape.leads_into(self, next: Shape) -> Bool {
+  are_close(self, @midway(@box.right, @box.right), next, next.midway(next.box.left, next.box.left))
 }
 
 // False if the shapes are plainly apart.

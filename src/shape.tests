@@ -1,4 +1,5 @@
 import math
+import ./page { Points }
 import ./samples { rect }
 
 fn upright(box: Rect) -> Shape { Shape(Frame {}, box) }
@@ -66,4 +67,30 @@ test "centers compare the same both ways, however far apart" (a: (Frame, Rect), 
   second = Shape(b.0, b.1)
   expect first.is_centered_on(first)
   expect first.is_centered_on(second) == second.is_centered_on(first)
+}
+
+test "a box leads into one that starts within a tenth of the smaller height, at any angle" (
+  frame: Frame,
+) {
+  first = Shape(frame, rect(0, 0, 6, 10))
+  for (x, y, is_close) in [
+    (0, 0, true),
+    (10_000, 0, true),
+    (10_001, 0, false),
+    (-10_000, 0, true),
+    (-10_001, 0, false),
+    (6000, -8000, true),
+    (6000, -8001, false),
+  ] {
+    (right, down) = (Points.units(x), Points.units(y))
+    next = Shape(frame, rect(6 + right, down - 10, 20, down + 20))
+    expect first.leads_into(next) == is_close and not next.leads_into(first)
+  }
+}
+
+test "a box leads into one in another frame, by where they are on the page" {
+  first = Shape(Frame { x: 300, y: 100, angle: 90 }, rect(6, 0, 12, 10))
+  expect first.leads_into(Shape(Frame { x: 300, y: 112, angle: 90 }, rect(0, 0, 6, 10)))
+  expect first.leads_into(upright(rect(295, 107, 301, 117)))
+  expect not first.leads_into(Shape(Frame { x: 286, y: 100, angle: 90 }, rect(12, 0, 18, 10)))
 }

@@ -1,0 +1,109 @@
+// Works out where a word runs on, from what the characters are and how close together they lie.
+import unicode
+import ./copies { shape_at }
+import ./page { Page, Place }
+import ./spelling { is_accent, spelling }
+
+type Kind = cased | digit | separator | accent | other
+
+// This goes by the code point as it's written, so ™ isn't part of a word though it's spelled "tm".
+fn kind_of(c: Char) -> Kind {
+  match unicode.category(c) {
+    :uppercase_letter | :lowercase_letter | :titlecase_letter => :cased
+    :decimal_number => :digit
+    else => if unicode.nfkd("{c}") is "." | "," { :separator } else { :other }
+  }
+}
+
+// One letter of the page's spelling, or something that has no spelling, such as a space.
+data Sign { place: Place, kind: Kind, letter: Char? = none }
+
+fn signs_of(page: Page) -> List<Sign> {
+  var signs = List<Sign>()
+  for place in page.places() {
+    text = page.text_at(place)
+    if text.is_empty() { signs.push(Sign { place, kind: :other }) }
+    for c in text.chars {
+      if spelling("{c}", keeps_dashes: true) is some(letters) {
+        for letter in letters { signs.push(Sign { place, kind: kind_of(c), letter }) }
+      } else {
+        signs.push(Sign { place, kind: if is_accent("{c}") { :accent } else { :other } })
+      }
+    }
+  }
+
+  signs
+}
+
+fn is_joined(page: Page, first: Place, next: Place) -> Bool {
+  if first == next { return true }
+
+  (some(a), some(b)) =
+    (shape_at(page, first), shape_at(page, next)) else panic("they're on the page")
+  a.leads_into(b)
+}
+
+// A sign that isn't an accent, and whether it's close enough to the one before to share a word.
+data Link { position: Size, kind: Kind, is_joined: Bool }
+
+// An accent may be drawn over its letter, or take up room of its own. So the next letter may be
+// close to either.
+fn links_of(page: Page, signs: [Sign], places: Set<Place>) -> List<Link> {
+  var links = List<Link>(), letter: Place? = none, accent: Place? = none
+  for position, Sign { place, kind, .. } in signs {
+    if not places.has(place) { continue }
+
+    joins = [letter, accent].any(end => end is some(before) and is_joined(page, before, place))
+    if kind is not :accent {
+      links.push(Link { position, kind, is_joined: joins })
+      letter = place
+      accent = none
+    } else if joins {
+      accent = place
+    }
+  }
+
+  links
+}
+
+// True if these kinds come one after another from `start`, with no gap between them.
+fn has_run(links: [Link], start: Int, kinds: [Kind]) -> Bool {
+  if not 0 <= start <= links.size - kinds.size { return false }
+
+  for at, kind in kinds {
+    link = links[start + at]
+    if link.kind != kind or (at > 0 and not link.is_joined) { return false }
+  }
+
+  true
+}
+
+// True if a word runs on into the link at this index, from the one before.
+fn runs_into(links: [Link], at: Int) -> Bool {
+  has_run(links, at - 1, [:cased, :cased])
+    or has_run(links, at - 1, [:digit, :digit])
+    or has_run(links, at - 1, [:digit, :separator, :digit])
+    or has_run(links, at - 2, [:digit, :separator, :digit])
+}
+
+// Where a letter is in the page's whole text, and whether a word runs on into it or out of it.
+// Positions can be compared, even if they're from different readings or within one character.
+pub data Letter { position: Size, runs_in: Bool, runs_out: Bool }
+
+// These line up with the letters that a reading of the same characters searches.
+pub data Words { with_dashes: List<Letter>, without_dashes: List<Letter> }
+
+// Reads the characters at these places, in the page's order.
+pub fn Words.new(page: Page, places: Set<Place>) -> Words {
+  signs = signs_of(page)
+  links = links_of(page, signs, places)
+  var with_dashes = List<Letter>(), without_dashes = List<Letter>()
+  for at, Link { position, .. } in links {
+    spelled = signs[position].letter else continue
+    letter = Letter { position, runs_in: runs_into(links, at), runs_out: runs_into(links, at + 1) }
+    with_dashes.push(letter)
+    if spelled != '-' { without_dashes.push(letter) }
+  }
+
+  Words { with_dashes, without_dashes }
+}
