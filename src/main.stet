@@ -39,7 +39,7 @@ claim never uses Stdout except [cli.read, cli.report, io.write_stdout]
 spec fn is_masked_from(path: Path, safe: masked.Masked) -> Bool {
   any io.read(from, _) returned source {
     from == path and any page.read(parsed) returned original {
-      parsed == source and any passages.withheld_places(searched) returned withheld {
+      parsed == source and any passages.withheld_places(searched, _) returned withheld {
         searched == original and safe.is_from(original, withheld)
       }
     }

@@ -49,7 +49,7 @@ fn leave_out(places: [Place], unwanted: Set<Place>) -> List<Place> {
 
 // Text that's printed twice is also read without its repeats. The whole text is always read, since
 // that's what anyone who has the cleaned page can search.
-fn readings_of(page: Page) -> List<Reading> {
+pub fn readings_of(page: Page) -> List<Reading> {
   claim result.size == 1 + omissions(page).size
   claim are_clusters_of(result[0].clusters, page, page.places())
   claim every at, omitted in omissions(page) {
@@ -133,44 +133,45 @@ fn named_places(page: Page, readings: [Reading]) -> Set<Place> {
   named
 }
 
-// The places include all that the passages name, and every copy of any of them.
-spec fn is_enough(places: Set<Place>, page: Page, readings: [Reading]) -> Bool {
-  has_its_copies(page, places) and every place: Place {
+// The places include all that the passages name or a list takes, and every copy of any of them.
+spec fn is_enough(places: Set<Place>, page: Page, readings: [Reading], taken: Set<Place>) -> Bool {
+  has_its_copies(page, places) and places.has_all(taken) and every place: Place {
     if is_named(place, page.withhold, readings) { places.has(place) }
   }
 }
 
-// The characters that the passages name, and their copies.
-fn listed_places(page: Page, index: Index) -> Set<Place> {
+// The characters that the passages name or a list takes, and their copies.
+fn listed_places(page: Page, index: Index, taken: Set<Place>) -> Set<Place> {
   proved require is_index_of(index, page)
   claim succeeds == every passage in page.withhold { is_found(passage, page, readings_of(page)) }
-  claim if succeeds { is_enough(result, page, readings_of(page)) }
+  claim if succeeds { is_enough(result, page, readings_of(page), taken) }
   claim if succeeds {
     every other: Set<Place> {
-      if is_enough(other, page, readings_of(page)) { other.has_all(result) }
+      if is_enough(other, page, readings_of(page), taken) { other.has_all(result) }
     }
   }
 
-  with_copies(page, index, named_places(page, readings_of(page)))
+  with_copies(page, index, named_places(page, readings_of(page)).union(taken))
 }
 
-pub fn withheld_places(page: Page) -> Set<Place> {
+// `taken` is what a list of secrets adds to the page's own passages.
+pub fn withheld_places(page: Page, taken: Set<Place> = Set()) -> Set<Place> {
   // It's refused just when some passage isn't found.
   claim succeeds == every passage in page.withhold { is_found(passage, page, readings_of(page)) }
 
   // All that has to be withheld is, along with what's beneath it, and nothing else.
   claim if succeeds {
-    layer = beneath(page, index_of(page), listed_places(page, index_of(page)))
-    is_enough(result, page, readings_of(page))
+    layer = beneath(page, index_of(page), listed_places(page, index_of(page), taken))
+    is_enough(result, page, readings_of(page), taken)
       and result.has_all(layer)
       and every other: Set<Place> {
-        if is_enough(other, page, readings_of(page)) and other.has_all(layer) {
+        if is_enough(other, page, readings_of(page), taken) and other.has_all(layer) {
           other.has_all(result)
         }
       }
   }
 
   index = index_of(page)
-  listed = listed_places(page, index)
+  listed = listed_places(page, index, taken)
   listed.union(with_copies(page, index, beneath(page, index, listed)))
 }

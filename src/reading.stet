@@ -99,7 +99,19 @@ spec fn Spelled.is_found_before(self, limit: Int, at: Int, wanted: [Char]) -> Bo
   }
 }
 
-// Returns the positions of the clusters in every occurrence. Occurrences may overlap.
+// Returns the first letter of every occurrence, in order. Occurrences may overlap.
+fn Spelled.starts_of(self, wanted: [Char]) -> List<Size> {
+  claim every start: Size { result.has(start) == @occurs_at(wanted, start) }
+
+  var found = List<Size>()
+  for start in 0..@letters.size - wanted.size + 1 {
+    if @letters[start..start + wanted.size] == wanted { found.push(start) }
+  }
+
+  found
+}
+
+// Returns the positions of the clusters in every occurrence.
 fn Spelled.occurrences(self, wanted: [Char]) -> Set<Int> {
   proved require @is_in_order() and wanted.size > 0
   claim every at: Int {
@@ -107,24 +119,22 @@ fn Spelled.occurrences(self, wanted: [Char]) -> Set<Int> {
   }
 
   var found = Set<Int>()
-  for start in 0..@letters.size - wanted.size + 1 {
-    invariant every at: Int { found.has(at) == @is_found_before(start, at, wanted) }
-
-    end = start + wanted.size
-    if @letters[start..end] == wanted { found.extend(@clusters_among(start, end)) }
+  for start in @starts_of(wanted) {
+    (first, end) = @clusters_among(start, start + wanted.size)
+    for at in first..end { found.add(at) }
   }
 
   found
 }
 
-fn Spelled.clusters_among(self, start: Size, end: Size) -> List<Int> {
+// Returns the first cluster, and the one after the last.
+fn Spelled.clusters_among(self, start: Size, end: Size) -> (Size, Size) {
   proved require @is_in_order() and start < end <= @letters.size
-  claim every at: Int { result.has(at) == @is_among(at, start, end) }
+  claim result.0 < result.1 < @starts.size
+  claim every at: Int { (result.0 <= at < result.1) == @is_among(at, start, end) }
 
   first = @starts.partition_point(offset => offset <= start) - 1
-  var found = List<Int>()
-  for at in first..@starts.partition_point(offset => offset < end) { found.push(at) }
-  found
+  (first, @starts.partition_point(offset => offset < end))
 }
 
 pub type Reading {
@@ -204,4 +214,23 @@ pub fn Reading.matches(self, query: Query) -> Set<Place> {
     @clusters,
     if query.takes_acute_sign { with_acute_signs(@clusters, chosen) } else { chosen },
   )
+}
+
+// An occurrence's first letter in the spelling, and the range of clusters that it takes.
+pub data Occurrence { start: Size, first: Size, end: Size }
+
+// The same as `matches`, but one occurrence at a time.
+pub fn Reading.occurrences(self, query: Query) -> List<Occurrence> {
+  spelled = if query.keeps_dashes { @with_dashes } else { @without_dashes }
+  spelled.starts_of(query.letters).map(start => {
+    (first, end) = spelled.clusters_among(start, start + query.letters.size)
+    has_sign = query.takes_acute_sign
+      and @clusters.get(end) is some(next)
+      and next.text.starts_with(acute_sign)
+    Occurrence { start, first, end: if has_sign { end + 1 } else { end } }
+  })
+}
+
+pub fn Reading.places_of(self, occurrence: Occurrence) -> List<Place> {
+  @clusters[occurrence.first..occurrence.end].flat_map(cluster => cluster.places)
 }

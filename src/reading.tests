@@ -80,7 +80,9 @@ fn expect_agreement(lines: [Line], passage: [Glyph]) {
 
   page = Page { blocks, blackouts: [], withhold: [] }
   found = Query.of(passage.map(glyph => glyph.twin).join("")).map(query => {
-    places = Reading(page, page.places()).matches(query)
+    reading = Reading(page, page.places())
+    places = reading.matches(query)
+    expect Set.of(reading.occurrences(query).flat_map(one => reading.places_of(one))) == places
     Set.of(places.map(place => lines[..place.block].sum(line => line.size) + place.index))
   })
 

@@ -2,6 +2,7 @@
 import unicode
 import ./copies { shape_at }
 import ./page { Page, Place }
+import ./reading { Query }
 import ./spelling { is_accent, spelling }
 
 type Kind = cased | digit | separator | accent | other
@@ -87,11 +88,10 @@ fn runs_into(links: [Link], at: Int) -> Bool {
 }
 
 // Where a letter is in the page's whole text, and whether a word runs on into it or out of it.
-// Positions can be compared, even if they're from different readings or within one character.
-pub data Letter { position: Size, runs_in: Bool, runs_out: Bool }
+data Letter { position: Size, runs_in: Bool, runs_out: Bool }
 
 // These line up with the letters that a reading of the same characters searches.
-pub data Words { with_dashes: List<Letter>, without_dashes: List<Letter> }
+pub type Words { with_dashes: List<Letter>, without_dashes: List<Letter> }
 
 // Reads the characters at these places, in the page's order.
 pub fn Words.new(page: Page, places: Set<Place>) -> Words {
@@ -106,4 +106,19 @@ pub fn Words.new(page: Page, places: Set<Place>) -> Words {
   }
 
   Words { with_dashes, without_dashes }
+}
+
+// The positions of an occurrence's first and last letters. They can be compared with another's,
+// even if it's from a different reading or both are within one character.
+pub data Extent { first: Size, last: Size, is_whole: Bool }
+
+// `start` is where the query occurs in the reading's spelling.
+pub fn Words.extent(self, query: Query, start: Size) -> Extent {
+  letters = if query.keeps_dashes { @with_dashes } else { @without_dashes }
+  (first, last) = (letters[start], letters[start + query.letters.size - 1])
+  Extent {
+    first: first.position,
+    last: last.position,
+    is_whole: not first.runs_in and not last.runs_out,
+  }
 }
