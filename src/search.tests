@@ -85,3 +85,44 @@ test "a line that's printed twice has each printing listed once" {
   expect outcome([line("Leeds"), line("Leeds")], "Lee").1.kept
     == [kept_at(0, 0, 1), kept_at(1, 0, 1)]
 }
+
+test "a phrase spares only what's entirely within a whole occurrence of it" {
+  list = "Lee\nAnn Lee\nkeep: Lee Street"
+  expect left_of("Lee, LEE-STREET", list) == ", LEE-STREET"
+  expect left_of("Lee Streets", list) == " Streets"
+  expect left_of("Ann Lee Street", list) == " Street"
+  expect left_of("-500 Club, -500", "-500\nkeep: -500 Club") == "-500 Club, "
+  expect left_of("A-B -5 C, -5", "-5\nkeep: AB 5C") == "A-B -5 C, "
+}
+
+test "the first phrase that spares an occurrence is named, unless it's inside a word" {
+  list = "keep: Lee Lane\nLee\nkeep: Lee Street\nkeep: Old Lee Street\nkeep: Leeds"
+  expect outcome([line("Old Lee Street, Leeds")], list).1
+    == Listing { kept: [kept_at(0, 4, 2, :spared_by(3)), kept_at(0, 16, 2)], absent: [] }
+}
+
+test "a long entry that's inside a word is only kept for being spared" {
+  expect outcome([line("Johnsons Ltd")], "Johnson\nkeep: Johnsons Ltd").1.kept
+    == [kept_at(0, 0, 1, :spared_by(2))]
+}
+
+test "a phrase spares nothing that a passage withholds" {
+  expect outcome([line("Lee Street")], "Lee\nkeep: Lee Street", [:text("Lee")])
+    == ([" Street"], Listing { kept: [], absent: [] })
+}
+
+test "a phrase spares only its own part of a character's text" {
+  list = "Lee\nkeep: Lee Street"
+  expect outcome([one_box("Lee Street, Mr Lee")], list).0 == [""]
+  expect outcome([one_box("Lee Street, Leeds, Lee Street")], list).1.kept
+    == [kept_at(0, 0, 1), kept_at(0, 0, 1, :spared_by(2))]
+}
+
+test "a phrase spares its entry in every reading of overprinted text" {
+  expect outcome([bold("Al Street")], "Al\nkeep: Al Street").0 == ["AAll  SSttrreeeett"]
+
+  // The two letters of this "ff" share a box, so the page is also read as "Lee Ofice".
+  plain = line("Lee Ofice").characters
+  expect outcome([Block { characters: plain[..6] + plain[5..] }], "Lee\nkeep: Lee Office")
+    == (["Lee Office"], Listing { kept: [kept_at(0, 0, 1, :spared_by(2))], absent: [] })
+}

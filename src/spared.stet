@@ -1,0 +1,31 @@
+// Says which phrase spares an occurrence, without comparing it with every one on the page.
+import ./words { Extent }
+
+// A phrase's line, and the position where one of its occurrences ends.
+data Reach { line: Int, last: Size }
+
+// For each position, the phrases that are over it, in the list's order. Each reaches farther than
+// those before it, since it could never be the first to spare anything otherwise.
+pub type Spared { over: Map<Size, List<Reach>> }
+
+pub fn Spared.new() -> Spared { Spared { over: Map() } }
+
+// Adds one phrase's occurrences. Phrases have to be added in the list's order.
+pub fn Spared.add(edit self, line: Int, extents: [Extent]) {
+  // Going backward, an occurrence only has to be marked up to the one that it overlaps.
+  for Extent { first, last, is_whole } in reverse extents {
+    if not is_whole { continue }
+
+    for position in first..=last {
+      edit reaches = @over.get_or_insert(position, [])
+      if reaches.last() is some(farthest) and farthest.last >= last { break }
+      reaches.push(Reach { line, last })
+    }
+  }
+}
+
+// The line of the first phrase that has a whole occurrence around this one.
+pub fn Spared.line_for(self, extent: Extent) -> Int? {
+  reaches = try @over.get(extent.first)
+  reaches.first_where(reach => reach.last >= extent.last)?.line
+}
