@@ -1,4 +1,4 @@
-// blackboxes PAGE --cleaned FILE
+// blackboxes PAGE --cleaned FILE [--list FILE]
 import cli
 import io
 import system
@@ -6,11 +6,13 @@ import ./masked
 import ./page
 import ./passages
 import ./review { review }
+import ./search { Listing, search }
+import ./secrets { Secrets }
 
 // Nothing is saved unless every passage was found, and never over the original.
 claim before io.save(path, _, _) {
   passages.withheld_places returned _
-    and any read_masked(original) returned _ { io.is_same_file(original, path) returned false }
+    and any read_masked(original, _) returned _ { io.is_same_file(original, path) returned false }
 }
 
 // Nor is it saved where the report goes, unless both are thrown away.
@@ -23,14 +25,14 @@ claim before io.save(path, _, _) {
 // withheld characters masked. The report only follows a save that worked.
 claim before io.save(path, contents, _) {
   any cli.read<Options>(_, _, _, _, _) returned options {
-    path == options.cleaned.path() and any review(safe) returned outcome {
+    path == options.cleaned.path() and any review(safe, _) returned outcome {
       is_masked_from(options.page.path(), safe) and contents == outcome.cleaned.encode().bytes
     }
   }
 }
 
 claim before io.write_stdout(printed) {
-  io.save returned _ and any review(_) returned outcome { printed == outcome.report.bytes }
+  io.save returned _ and any review(_, _) returned outcome { printed == outcome.report.bytes }
 }
 
 claim never uses files except [io.read, io.is_same_file, io.save]
@@ -50,22 +52,31 @@ spec fn is_masked_from(path: Path, safe: masked.Masked) -> Bool {
 data Options {
   page: cli.File,
   cleaned: cli.File,  // where to write the page without its withheld characters
+  list: cli.File?,    // a customer's secrets, one to a line, which needn't be on the page
 }
 
-Options is cli.Cli { page as "PAGE", cleaned as "--cleaned FILE" }
+Options is cli.Cli {
+  page as "PAGE", cleaned as "--cleaned FILE", list as "--list FILE"
+}
 
 // Each case holds the message for the user.
 type Failure = refused(Text) | write_failed(Text)
 
-// The original text and the passages go no further than this function.
-fn read_masked(path: Path) -> masked.Masked {
+fn read_list(path: Path) -> Secrets {
+  source = io.read(path) catch e { fail Failure.refused("{e}") }
+  secrets.read(source) catch e { fail Failure.refused("bad list: {e.message()}") }
+}
+
+// The original text, the passages and the list go no further than this function.
+fn read_masked(path: Path, list: Path?) -> (masked.Masked, Listing?) {
   source = io.read(path) catch e { fail Failure.refused("{e}") }
   original = page.read(source) catch e { fail Failure.refused("bad page: {e.message}") }
-  withheld = passages.withheld_places(original) catch e {
+  found = list.map(file => search(original, read_list(file)))
+  withheld = passages.withheld_places(original, found?.taken else Set()) catch e {
     fail Failure.refused("bad page: withhold[{e.index}]: {e.problem.message}")
   }
 
-  masked.mask(original, withheld)
+  (masked.mask(original, withheld), found.map(done => done.listing(withheld)))
 }
 
 fn standard_output() -> Path { "/dev/stdout" }
@@ -80,9 +91,10 @@ fn leads_to_report(path: Path) -> Bool {
     or (Terminal.is_terminal(:output) and io.is_same_file(path, "/dev/tty"))
 }
 
-fn check_destination(original: Path, cleaned: Path) {
-  (is_original, is_report) = (
+fn check_destination(original: Path, list: Path?, cleaned: Path) {
+  (is_original, is_list, is_report) = (
     io.is_same_file(original, cleaned),
+    list is some(file) and io.is_same_file(file, cleaned),
     leads_to_report(cleaned),
   ) catch e {
     fail Failure.write_failed("{e}")
@@ -92,16 +104,26 @@ fn check_destination(original: Path, cleaned: Path) {
     fail Failure.refused("--cleaned would overwrite the original page")
   }
 
+  if is_list { fail Failure.refused("--cleaned would overwrite the list") }
+
   if is_report {
     fail Failure.refused("--cleaned leads to standard output, where the private report goes")
   }
 }
 
+// A second --list would replace the first, whose secrets would then be released.
+fn check_no_repeats() {
+  _ = cli.read<Options>("blackboxes", reject_repeats: true) catch e { fail Failure.refused("{e}") }
+}
+
 // Returns true if the blackouts pass.
 fn run(options: Options) -> Bool {
-  safe = read_masked(options.page.path())
-  check_destination(options.page.path(), options.cleaned.path())
-  outcome = review(safe)
+  list = options.list?.path()
+  if list is not none { check_no_repeats() }
+
+  (safe, listing) = read_masked(options.page.path(), list)
+  check_destination(options.page.path(), list, options.cleaned.path())
+  outcome = review(safe, listing)
   io.save(options.cleaned.path(), outcome.cleaned.encode()) catch e {
     fail Failure.write_failed("{e}")
   }
@@ -129,7 +151,7 @@ fn main() -> u8 {
   }
 
   claim if result <= 1 {
-    every review(_) returned outcome { (result == 0) == outcome.passes }
+    every review(_, _) returned outcome { (result == 0) == outcome.passes }
   }
 
   claim if result == 2 { not io.save called and not io.write_stdout called }

@@ -4,6 +4,7 @@ import ./coverage { Cover }
 import ./page { Degrees, Place, Points }
 import ./proposals { Contact, Proposal, Run }
 import ./region { Region }
+import ./search { Kept, Listing }
 import ./survey { Finding, is_innocent }
 
 type Kind = covered | partly | see_through | bare
@@ -192,7 +193,27 @@ fn summary(blocks: [List<Finding>], proposals: [Proposal]) -> Text {
     """
 }
 
-pub fn write(blocks: [List<Finding>], proposals: [Proposal]) -> Text {
+pub fn kept_line(kept: Kept) -> Text {
+  why = match kept.reason {
+    :inside_a_word => "inside a word"
+    :spared_by(line) => "spared by line {line}"
+  }
+
+  "{range(kept.place, kept.place)}: line {kept.line}, {why}"
+}
+
+fn kept_count(listing: Listing?) -> Text {
+  listed = listing else return ""
+  "Listed but kept: {listed.kept.size}\n"
+}
+
+fn list_sections(listing: Listing?) -> Text {
+  listed = listing else return ""
+  section("Listed but kept (check each)", listed.kept.map(kept_line))
+    + section("Not on the page", listed.absent.map(line => "line {line}"))
+}
+
+pub fn write(blocks: [List<Finding>], proposals: [Proposal], listing: Listing? = none) -> Text {
   claim result.starts_with(if passes(blocks) { "PASS\n" } else { "FAIL\n" })
   claim every proposal in proposals { result.contains(rectangle_line(proposal.run)) }
   claim every proposal in proposals {
@@ -214,8 +235,10 @@ pub fn write(blocks: [List<Finding>], proposals: [Proposal]) -> Text {
   }
 
   summary(blocks, proposals)
+    + kept_count(listing)
     + section("Withheld but exposed (removed from the cleaned page)", exposed)
     + section("Covered but still present underneath (removed from the cleaned page)", underneath)
     + section("Innocent but obscured (kept in the cleaned page)", obscured)
     + section("Proposed rectangles", proposals.map(proposal_entry))
+    + list_sections(listing)
 }

@@ -1,8 +1,9 @@
-// Works out all that a run puts out, from one masked page.
+// Works out all that a run puts out, from one masked page and what was found of any list.
 import ./masked { Masked, MaskedBlock }
 import ./page { Page }
 import ./proposals { Proposal, Run, do_touch, is_touched, is_within, propose }
 import ./report { flagged, rectangle_line }
+import ./search { Listing }
 import ./survey { Finding, describes, is_blacked_out, is_innocent, is_unobscured, survey }
 
 part proofs/review
@@ -39,9 +40,9 @@ spec fn is_clear(run: Run, page: Masked) -> Bool {
   }
 }
 
-pub fn review(page: Masked) -> Review {
+pub fn review(page: Masked, listing: Listing? = none) -> Review {
   claim result.cleaned == page.cleaned()
-  claim result.report == report.write(survey(page), propose(survey(page)))
+  claim result.report == report.write(survey(page), propose(survey(page)), listing)
   claim result.passes == report.passes(survey(page))
 
   // A page never passes with a secret showing, or with innocent text obscured.
@@ -67,7 +68,7 @@ pub fn review(page: Masked) -> Review {
 
   Review {
     cleaned: page.cleaned(),
-    report: report.write(findings, proposals),
+    report: report.write(findings, proposals, listing),
     passes: report.passes(findings),
   }
 }
@@ -79,10 +80,10 @@ spec fn keep_the_same(a: MaskedBlock, b: MaskedBlock) -> Bool {
 }
 
 // Nothing in the cleaned page comes from a withheld character, or from an emptied block's frame.
-pub proof fn secrets_leave_no_trace(a: Masked, b: Masked) {
+pub proof fn secrets_leave_no_trace(a: Masked, b: Masked, for_a: Listing?, for_b: Listing?) {
   require a.blackouts == b.blackouts and a.blocks.size == b.blocks.size
   require every at, block in a.blocks { keep_the_same(block, b.blocks[at]) }
-  claim if review(a) returns first {
-    if review(b) returns second { first.cleaned == second.cleaned }
+  claim if review(a, for_a) returns first {
+    if review(b, for_b) returns second { first.cleaned == second.cleaned }
   }
 }

@@ -24,7 +24,7 @@ data Skipped { kept: Kept, places: List<Place> }
 pub type Search {
   pub readonly taken: Set<Place> = Set(),
   skipped: List<Skipped> = [],
-  found_lines: Set<Int> = Set(),
+  absent: List<Int>,
 }
 
 fn is_long(query: Query) -> Bool {
@@ -58,7 +58,7 @@ fn Search.read(edit self, reading: Reading, words: Words, entries: [Item], spare
   for Item { line, query } in entries {
     must_be_whole = not is_long(query)
     occurrences = reading.occurrences(query)
-    if not occurrences.is_empty() { @found_lines.add(line) }
+    if not occurrences.is_empty() { @absent.retain(other => other != line) }
     for occurrence in occurrences {
       extent = words.extent(query, occurrence.start)
       if reason_to_keep(extent, must_be_whole, spared) is some(reason) {
@@ -79,7 +79,7 @@ pub fn search(page: Page, secrets: Secrets) -> Search {
   readings = readings_of(page)
   words = readings.map(reading => words_of(page, reading))
   spared = spared_in(readings, words, secrets.phrases)
-  var found = Search {}
+  var found = Search { absent: secrets.entries.map(entry => entry.line) }
   for at, reading in readings { found.read(reading, words[at], secrets.entries, spared) }
 
   found
@@ -95,13 +95,10 @@ fn Kept.order(self) -> (Size, Size, Int, Int) {
 }
 
 // `withheld` is all that's removed from the page in the end.
-pub fn Search.listing(self, secrets: Secrets, withheld: Set<Place>) -> Listing {
+pub fn Search.listing(self, withheld: Set<Place>) -> Listing {
   var kept =
     @skipped.filter(one => one.places.any(place => not withheld.has(place))).map(one => one.kept)
   kept.sort_by(one => one.order())
   kept.dedup()
-  Listing {
-    kept,
-    absent: secrets.entries.map(entry => entry.line).filter(line => not @found_lines.has(line)),
-  }
+  Listing { kept, absent: @absent }
 }

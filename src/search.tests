@@ -5,15 +5,14 @@ import ./samples { line, rect }
 // Returns the text that's left in each block, and what the report would say.
 fn outcome(blocks: List<Block>, list: Str, withhold: List<Passage> = []) -> (List<Text>, Listing) {
   page = Page { blocks, blackouts: [], withhold }
-  listed = secrets.read(list)
-  found = search(page, listed)
+  found = search(page, secrets.read(list))
   withheld = withheld_places(page, found.taken)
   var left: List<Text> = List.filled(blocks.size, "")
   for place in page.places() {
     if not withheld.has(place) { left[place.block].add(page.text_at(place)) }
   }
 
-  (left, found.listing(listed, withheld))
+  (left, found.listing(withheld))
 }
 
 fn left_of(text: Str, list: Str) -> Text { outcome([line(text)], list).0[0] }

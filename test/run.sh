@@ -26,6 +26,15 @@ ln -s empty.json link.json
 expect_exit 2 "$PROGRAM" empty.json --cleaned link.json
 expect_text err overwrite
 
+echo Ann > list.txt
+ln -s list.txt link.txt
+expect_exit 2 "$PROGRAM" empty.json --cleaned link.txt --list list.txt
+expect_text err 'overwrite the list'
+expect_exit 0 "$PROGRAM" empty.json --cleaned clean.json --list link.txt
+expect_text out 'Not on the page'
+expect_exit 2 "$PROGRAM" empty.json --cleaned clean.json --list list.txt --list link.txt
+expect_text err 'given twice'
+
 cat > ann.json <<'END'
 {"blocks": [{"frame": {"x": 72, "y": 100, "angle": 0}, "characters": [
   {"text": "A", "box": [0, 0, 6, 10]}, {"text": "n", "box": [6, 0, 12, 10]},
