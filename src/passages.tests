@@ -1,5 +1,7 @@
 import ./page { Angle, Block, Character, Coordinate, Frame, Passage, Points }
 import ./samples { line, rect }
+import ./search { search }
+import ./secrets
 
 // Each part of `text` between bars is a block. Returns it with a # for each withheld character.
 fn marked_by(text: Str, withhold: List<Passage>) -> Text {
@@ -361,6 +363,29 @@ test "what's withheld from overlapping text is what a count of squares says" (ti
   for block, tile in tiles {
     expect withheld.has(Place { block, index: 0 }) == expected.has(tile)
   }
+}
+
+// Each line is an entry, or a phrase to spare.
+type ListLines = List<(Word, Bool)> where it.size <= 4
+
+test "a list only adds to what the passages withhold, however the text overlaps" (
+  tiles: Tiles,
+  first: Word,
+  rest: ListLines,
+  frame: Frame,
+) {
+  var list = "", withhold = List<Passage>()
+  for (word, is_phrase) in rest + [(first, false)] {
+    list.add("{if is_phrase { "keep:" } else { "" }} {word.map(letter => letter.name).join("")}\n")
+  }
+
+  for at, tile in tiles {
+    if tile.is_named { withhold.push(span(at + 1, 1, 1)) }
+  }
+
+  page = Page { blocks: tiles.map(tile => tile.block(frame)), blackouts: [], withhold }
+  expect withheld_places(page, search(page, secrets.read(list)).taken)
+    .has_all(withheld_places(page))
 }
 
 // A scan's layer may break the line anywhere, and read anything.

@@ -125,3 +125,146 @@ test "a phrase spares its entry in every reading of overprinted text" {
   expect outcome([Block { characters: plain[..6] + plain[5..] }], "Lee\nkeep: Lee Office")
     == (["Lee Office"], Listing { kept: [kept_at(0, 0, 1, :spared_by(2))], absent: [] })
 }
+
+// The rest compares the search with a model of the rules, on plain ASCII that's never overprinted.
+// In `plain`, ^ is an accent and # is a letter that has no case.
+table Glyph | text: Str  | plain: Str {
+  a         | "a"        | "a"
+  capital_a | "Á"        | "a"
+  ligature  | "\u{fb00}" | "ff"
+  one       | "1"        | "1"
+  ones      | "111"      | "111"
+  point     | "."        | "."
+  words     | "a a1"     | "a a1"
+  space     | " "        | " "
+  dash      | "\u{2013}" | "-"
+  accent    | "¨"        | "^"
+  chinese   | "王"       | "#"
+}
+
+// A character's text, and how far it is from the one before.
+table Spacing | units: Int {
+  touching    | 0
+  close       | 10_000
+  apart       | 10_001
+}
+
+data Printed { glyph: Glyph, spacing: Spacing }
+type PrintedText = List<Printed> where 1 <= it.size <= 12
+
+// A line of the list is a stretch of the page's own text, so that it usually occurs.
+type Count = Int where 0 <= it <= 11
+data Stretch { start: Count, more: Count, is_phrase: Bool }
+type Stretches = List<Stretch> where it.size <= 5
+
+fn Stretch.of(self, printed: [Printed]) -> List<Glyph> {
+  printed[@start % printed.size..].first_items(1 + @more / 2).map(one => one.glyph)
+}
+
+// The page's plain text without its accents, and with a bar for each gap. Each byte has the index
+// of its character.
+fn plain_text(printed: [Printed]) -> List<(u8, Int)> {
+  var text = List<(u8, Int)>()
+  for index, Printed { glyph, spacing } in printed {
+    if spacing is :apart { text.push(('|', index)) }
+    for c in glyph.plain.replace("^", "").bytes { text.push((c, index)) }
+  }
+
+  text
+}
+
+fn is_mid_word(text: [(u8, Int)], at: Int) -> Bool {
+  bytes = text.map(((c, _)) => if c == 'f' { 'a' } else { c })
+  [("a", "a"), ("1", "1"), ("1", ".1"), ("1.", "1")].any(
+    ((before, after)) => bytes[..at].ends_with(before) and bytes[at..].starts_with(after)
+  )
+}
+
+fn plain_query(glyphs: [Glyph]) -> Text {
+  dashed = glyphs.map(glyph => glyph.plain).join("").replace(" ", "").replace("^", "")
+  if dashed.starts_with("-") or dashed.ends_with("-") { dashed } else { dashed.replace("-", "") }
+}
+
+// Each occurrence's first and last bytes, and whether it's whole.
+fn plain_occurrences(text: [(u8, Int)], wanted: Str) -> List<(Int, Int, Bool)> {
+  skipped = if wanted.starts_with("-") or wanted.ends_with("-") { "| " } else { "| -" }
+  letters = List.filled_by(text.size, at => Int(at)).filter(at => not skipped.has(text[at].0))
+  var found = List<(Int, Int, Bool)>()
+  for start, first in letters {
+    run = letters[start..].first_items(wanted.size)
+    if run.map(at => text[at].0) == wanted.bytes {
+      last = run[run.size - 1]
+      found.push((first, last, not is_mid_word(text, first) and not is_mid_word(text, last + 1)))
+    }
+  }
+
+  found
+}
+
+// Returns the indexes of the withheld characters. Each line is a plain query, which may be a
+// phrase.
+fn model(printed: [Printed], lines: [(Text, Bool)]) -> (Set<Int>, Listing) {
+  text = plain_text(printed)
+  var withheld = Set<Int>(), left = List<(Int, Int, Int, Int)>(), absent = List<Int>()
+  for at, (wanted, is_phrase) in lines {
+    if is_phrase { continue }
+    if plain_occurrences(text, wanted).is_empty() { absent.push(at + 1) }
+    for (first, last, is_whole) in plain_occurrences(text, wanted) {
+      var end = text[last].1 + 1
+      while printed.get(end)?.glyph is some(:accent) { end += 1 }
+
+      phrase = lines.find_where(
+        ((other, spares)) => spares
+          and plain_occurrences(text, other)
+            .any(around => around.2 and around.0 <= first and last <= around.1)
+      )
+      if not is_whole and wanted.bytes.count(c => c is not ('.' | '-')) < 6 {
+        left.push((text[first].1, at + 1, 0, end))
+      } else if phrase is some(index) {
+        left.push((text[first].1, at + 1, index + 1, end))
+      } else {
+        for index in text[first].1..end { withheld.add(index) }
+      }
+    }
+  }
+
+  var kept = List<Kept>()
+  for (first, line, phrase, end) in left.sorted() {
+    reason: Reason = if phrase == 0 { :inside_a_word } else { :spared_by(phrase) }
+    for index in first..end {
+      if not withheld.has(index) { kept.push_unique(kept_at(0, first, line, reason)) }
+    }
+  }
+
+  (withheld, Listing { kept, absent })
+}
+
+test "a list withholds and reports what the model does" (
+  printed: PrintedText,
+  stretches: Stretches,
+  frame: Frame,
+) {
+  var characters = List<Character>(), pen = Points(0)
+  for Printed { glyph, spacing } in printed {
+    pen += Points.units(spacing.units)
+    characters.push(Character { text: glyph.text, box: rect(pen, 0, pen + 6, 10) })
+    pen += 6
+  }
+
+  entry = each("a", "1", "1.1")
+  var list = "{entry}\n", lines: List<(Text, Bool)> = [(entry, false)]
+  for stretch in stretches {
+    glyphs = stretch.of(printed)
+    if plain_query(glyphs).is_empty() { continue }
+
+    list.add(if stretch.is_phrase { "keep:" } else { "" })
+    list.add(glyphs.map(glyph => glyph.text).join("") + "\n")
+    lines.push((plain_query(glyphs), stretch.is_phrase))
+  }
+
+  page = Page { blocks: [Block { frame, characters }], blackouts: [], withhold: [] }
+  found = search(page, secrets.read(list))
+  withheld = withheld_places(page, found.taken)
+  expect (Set.of(withheld.map(place => Int(place.index))), found.listing(withheld))
+    == model(printed, lines)
+}

@@ -6,9 +6,9 @@ data Reach { line: Int, last: Size }
 
 // For each position, the phrases that are over it, in the list's order. Each reaches farther than
 // those before it, since it could never be the first to spare anything otherwise.
-pub type Spared { over: Map<Size, List<Reach>> }
+pub type Spared { over: List<List<Reach>> }
 
-pub fn Spared.new() -> Spared { Spared { over: Map() } }
+pub fn Spared.new() -> Spared { Spared { over: [] } }
 
 // Adds one phrase's occurrences. Phrases have to be added in the list's order.
 pub fn Spared.add(edit self, line: Int, extents: [Extent]) {
@@ -16,8 +16,9 @@ pub fn Spared.add(edit self, line: Int, extents: [Extent]) {
   for Extent { first, last, is_whole } in reverse extents {
     if not is_whole { continue }
 
+    @over.grow_to(last + 1, [])
     for position in first..=last {
-      edit reaches = @over.get_or_insert(position, [])
+      edit reaches = @over[position]
       if reaches.last() is some(farthest) and farthest.last >= last { break }
       reaches.push(Reach { line, last })
     }
@@ -27,5 +28,7 @@ pub fn Spared.add(edit self, line: Int, extents: [Extent]) {
 // The line of the first phrase that has a whole occurrence around this one.
 pub fn Spared.line_for(self, extent: Extent) -> Int? {
   reaches = try @over.get(extent.first)
+  farthest = try reaches.last()
+  if farthest.last < extent.last { return none }
   reaches.first_where(reach => reach.last >= extent.last)?.line
 }
