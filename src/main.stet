@@ -6,13 +6,21 @@ import ./masked
 import ./page
 import ./passages
 import ./review { review }
-import ./search { Listing, search }
+import ./search { Listing, Search, search }
 import ./secrets { Secrets }
 
 // Nothing is saved unless every passage was found, and never over the original.
 claim before io.save(path, _, _) {
   passages.withheld_places returned _
     and any read_masked(original, _) returned _ { io.is_same_file(original, path) returned false }
+}
+
+// Nor is it saved over the list.
+claim before io.save(path, _, _) {
+  any cli.read<Options>(_, _, _, _, _) returned options {
+    path == options.cleaned.path()
+      and if options.list is some(list) { io.is_same_file(list.path(), path) returned false }
+  }
 }
 
 // Nor is it saved where the report goes, unless both are thrown away.
@@ -25,8 +33,9 @@ claim before io.save(path, _, _) {
 // withheld characters masked. The report only follows a save that worked.
 claim before io.save(path, contents, _) {
   any cli.read<Options>(_, _, _, _, _) returned options {
-    path == options.cleaned.path() and any review(safe, _) returned outcome {
-      is_masked_from(options.page.path(), safe) and contents == outcome.cleaned.encode().bytes
+    path == options.cleaned.path() and any review(safe, listing) returned outcome {
+      is_masked_from(options.page.path(), options.list?.path(), safe, listing)
+        and contents == outcome.cleaned.encode().bytes
     }
   }
 }
@@ -38,11 +47,38 @@ claim before io.write_stdout(printed) {
 claim never uses files except [io.read, io.is_same_file, io.save]
 claim never uses Stdout except [cli.read, cli.report, io.write_stdout]
 
-spec fn is_masked_from(path: Path, safe: masked.Masked) -> Bool {
+spec fn is_masked_from(path: Path, list: Path?, safe: masked.Masked, listing: Listing?) -> Bool {
   any io.read(from, _) returned source {
     from == path and any page.read(parsed) returned original {
-      parsed == source and any passages.withheld_places(searched, _) returned withheld {
-        searched == original and safe.is_from(original, withheld)
+      parsed == source and any passages.withheld_places(searched, taken) returned withheld {
+        searched == original and safe.is_from(original, withheld) and match list {
+          some(file) =>
+            listing is some(listed) and is_listed_from(file, original, taken, withheld, listed)
+          none => taken.is_empty() and listing is none
+        }
+      }
+    }
+  }
+}
+
+// What's taken is what the list in this file takes, and each occurrence of its entries is either
+// withheld or in the listing.
+spec fn is_listed_from(
+  path: Path,
+  original: page.Page,
+  taken: Set<page.Place>,
+  withheld: Set<page.Place>,
+  listing: Listing,
+) -> Bool {
+  any io.read(from, _) returned source {
+    from == path and any secrets.read(parsed) returned list {
+      parsed == source and any search(searched, wanted) returned found {
+        searched == original
+          and wanted == list
+          and taken == found.taken
+          and every reading in passages.readings_of(original) {
+            listing.misses_nothing(withheld, reading, list.entries)
+          }
       }
     }
   }
@@ -69,9 +105,11 @@ fn read_list(path: Path) -> Secrets {
 
 // The original text, the passages and the list go no further than this function.
 fn read_masked(path: Path, list: Path?) -> (masked.Masked, Listing?) {
+  claim if succeeds { is_masked_from(path, list, result.0, result.1) }
+
   source = io.read(path) catch e { fail Failure.refused("{e}") }
   original = page.read(source) catch e { fail Failure.refused("bad page: {e.message}") }
-  found = list.map(file => search(original, read_list(file)))
+  found: Search? = if list is some(file) { search(original, read_list(file)) } else { none }
   withheld = passages.withheld_places(original, found?.taken else Set()) catch e {
     fail Failure.refused("bad page: withhold[{e.index}]: {e.problem.message}")
   }

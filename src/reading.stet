@@ -119,9 +119,21 @@ fn Spelled.occurrences(self, wanted: [Char]) -> Set<Int> {
   }
 
   var found = Set<Int>()
-  for start in @starts_of(wanted) {
+  starts = @starts_of(wanted)
+  for index, start in starts {
+    invariant every at: Int {
+      found.has(at) == any done in starts[..index] { @is_among(at, done, done + wanted.size) }
+    }
+
     (first, end) = @clusters_among(start, start + wanted.size)
-    for at in first..end { found.add(at) }
+    spec before = found
+    for at in first..end {
+      invariant every other: Int {
+        found.has(other) == (before.has(other) or first <= other < at)
+      }
+
+      found.add(at)
+    }
   }
 
   found
@@ -219,18 +231,63 @@ pub fn Reading.matches(self, query: Query) -> Set<Place> {
 // An occurrence's first letter in the spelling, and the range of clusters that it takes.
 pub data Occurrence { start: Size, first: Size, end: Size }
 
-// The same as `matches`, but one occurrence at a time.
-pub fn Reading.occurrences(self, query: Query) -> List<Occurrence> {
+// The query is spelled at the occurrence's start, which takes those letters' clusters and any ´.
+pub spec fn Reading.occurs(self, query: Query, one: Occurrence) -> Bool {
+  opaque
+
   spelled = if query.keeps_dashes { @with_dashes } else { @without_dashes }
-  spelled.starts_of(query.letters).map(start => {
-    (first, end) = spelled.clusters_among(start, start + query.letters.size)
-    has_sign = query.takes_acute_sign
-      and @clusters.get(end) is some(next)
-      and next.text.starts_with(acute_sign)
-    Occurrence { start, first, end: if has_sign { end + 1 } else { end } }
-  })
+  after = one.start + query.letters.size
+  spelled.occurs_at(query.letters, one.start)
+    and one.first < one.end <= @clusters.size
+    and every at, cluster in @clusters {
+      (one.first <= at < one.end)
+        == (spelled.is_among(at, one.start, after)
+          or (query.takes_acute_sign
+            and cluster.text.starts_with(acute_sign)
+            and spelled.is_among(at - 1, one.start, after)))
+    }
 }
 
-pub fn Reading.places_of(self, occurrence: Occurrence) -> List<Place> {
-  @clusters[occurrence.first..occurrence.end].flat_map(cluster => cluster.places)
+pub spec fn Reading.holds(self, one: Occurrence, place: Place) -> Bool {
+  any at, cluster in @clusters { one.first <= at < one.end and cluster.places.has(place) }
+}
+
+fn Reading.occurrence_at(self, query: Query, start: Size) -> Occurrence {
+  proved require if query.keeps_dashes {
+    @with_dashes.occurs_at(query.letters, start)
+  } else {
+    @without_dashes.occurs_at(query.letters, start)
+  }
+
+  claim result.start == start and @occurs(query, result)
+  claim every other: Occurrence {
+    if other.start == start and @occurs(query, other) { other == result }
+  }
+
+  spelled = if query.keeps_dashes { @with_dashes } else { @without_dashes }
+  (first, end) = spelled.clusters_among(start, start + query.letters.size)
+  has_sign = query.takes_acute_sign
+    and @clusters.get(end) is some(next)
+    and next.text.starts_with(acute_sign)
+  Occurrence { start, first, end: if has_sign { end + 1 } else { end } }
+}
+
+// The same as `matches`, but one occurrence at a time.
+pub fn Reading.occurrences(self, query: Query) -> List<Occurrence> {
+  claim every one: Occurrence { result.has(one) == @occurs(query, one) }
+  claim every one in result { one.first < one.end <= @clusters.size }
+  claim every place: Place {
+    @finds(query, place) == any one in result { @holds(one, place) }
+  }
+
+  spelled = if query.keeps_dashes { @with_dashes } else { @without_dashes }
+  var found = List<Occurrence>()
+  for start in spelled.starts_of(query.letters) { found.push(@occurrence_at(query, start)) }
+  found
+}
+
+pub fn Reading.places_of(self, one: Occurrence) -> List<Place> {
+  claim every place: Place { result.has(place) == @holds(one, place) }
+
+  @clusters[one.first..one.end].flat_map(cluster => cluster.places)
 }

@@ -208,6 +208,10 @@ fn kept_count(listing: Listing?) -> Text {
 }
 
 fn list_sections(listing: Listing?) -> Text {
+  claim if listing is some(listed) {
+    every kept in listed.kept { result.contains(kept_line(kept)) }
+  }
+
   listed = listing else return ""
   section("Listed but kept (check each)", listed.kept.map(kept_line))
     + section("Not on the page", listed.absent.map(line => "line {line}"))
@@ -218,6 +222,10 @@ pub fn write(blocks: [List<Finding>], proposals: [Proposal], listing: Listing? =
   claim every proposal in proposals { result.contains(rectangle_line(proposal.run)) }
   claim every proposal in proposals {
     if proposal.contacts.size > 0 { result.bytes.contains(flagged(rectangle_line(proposal.run))) }
+  }
+
+  claim if listing is some(listed) {
+    every kept in listed.kept { result.contains(kept_line(kept)) }
   }
 
   var exposed = List<Text>(), underneath = List<Text>(), obscured = List<Text>()

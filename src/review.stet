@@ -2,7 +2,7 @@
 import ./masked { Masked, MaskedBlock }
 import ./page { Page }
 import ./proposals { Proposal, Run, do_touch, is_touched, is_within, propose }
-import ./report { flagged, rectangle_line }
+import ./report { flagged, kept_line, rectangle_line }
 import ./search { Listing }
 import ./survey { Finding, describes, is_blacked_out, is_innocent, is_unobscured, survey }
 
@@ -56,6 +56,11 @@ pub fn review(page: Masked, listing: Listing? = none) -> Review {
     result.report.contains(rectangle_line(proposal.run))
       and (is_clear(proposal.run, page)
         or result.report.bytes.contains(flagged(rectangle_line(proposal.run))))
+  }
+
+  // The report points out all that a list kept.
+  claim if listing is some(listed) {
+    every kept in listed.kept { result.report.contains(kept_line(kept)) }
   }
 
   findings = survey(page)

@@ -27,6 +27,61 @@ pub type Search {
   absent: List<Int>,
 }
 
+// It gives the entry's line, and the occurrence's first character.
+spec fn Kept.points_to(self, reading: Reading, one: Occurrence, line: Int) -> Bool {
+  @line == line
+    and reading.clusters.get(one.first) is some(first)
+    and first.places.first() == @place
+}
+
+spec fn Skipped.is_for(self, reading: Reading, one: Occurrence, line: Int) -> Bool {
+  opaque
+
+  @kept.points_to(reading, one, line)
+    and every place: Place { @places.has(place) == reading.holds(one, place) }
+}
+
+spec fn is_among(places: Set<Place>, reading: Reading, one: Occurrence) -> Bool {
+  every place: Place {
+    if reading.holds(one, place) { places.has(place) }
+  }
+}
+
+// Every occurrence of an entry is either taken or noted as skipped.
+pub spec fn Search.misses_nothing(self, reading: Reading, entries: [Item]) -> Bool {
+  every entry in entries {
+    every one: Occurrence {
+      if reading.occurs(entry.query, one) {
+        is_among(@taken, reading, one)
+          or any skipped in @skipped { skipped.is_for(reading, one, entry.line) }
+      }
+    }
+  }
+}
+
+// Every occurrence of an entry is either withheld or pointed out.
+pub spec fn Listing.misses_nothing(
+  self,
+  withheld: Set<Place>,
+  reading: Reading,
+  entries: [Item],
+) -> Bool {
+  every entry in entries {
+    every one: Occurrence {
+      if reading.occurs(entry.query, one) {
+        is_among(withheld, reading, one)
+          or any kept in @kept { kept.points_to(reading, one, entry.line) }
+      }
+    }
+  }
+}
+
+spec fn is_in_entry(place: Place, reading: Reading, entries: [Item]) -> Bool {
+  opaque
+
+  any entry in entries { reading.finds(entry.query, place) }
+}
+
 fn is_long(query: Query) -> Bool {
   query.letters.count(c => unicode.is_letter(c) or unicode.is_digit(c)) >= long_entry
 }
@@ -52,35 +107,134 @@ fn spared_in(readings: [Reading], words: [Words], phrases: [Item]) -> Spared {
   spared
 }
 
-fn Search.read(edit self, reading: Reading, words: Words, entries: [Item], spared: Spared) {
-  // Occurrences may overlap a great deal, so their clusters are marked, and each is taken once.
-  var is_taken = List.filled(reading.clusters.size, false)
-  for Item { line, query } in entries {
-    must_be_whole = not is_long(query)
-    occurrences = reading.occurrences(query)
-    if not occurrences.is_empty() { @absent.retain(other => other != line) }
-    for occurrence in occurrences {
-      extent = words.extent(query, occurrence.start)
-      if reason_to_keep(extent, must_be_whole, spared) is some(reason) {
-        places = reading.places_of(occurrence)
-        @skipped.push(Skipped { kept: Kept { place: places[0], line, reason }, places })
-      } else {
-        for at in occurrence.first..occurrence.end { is_taken[at] = true }
-      }
+spec fn is_marked(marks: [Bool], one: Occurrence) -> Bool {
+  every at, mark in marks { mark or not one.first <= at < one.end }
+}
+
+fn mark(edit marks: [Bool], one: Occurrence) {
+  claim every at, mark in marks { mark == ((old marks)[at] or one.first <= at < one.end) }
+
+  for at in one.first..one.end { marks[at] = true }
+}
+
+// Marks the clusters of the entry's occurrences that are to be withheld, and returns the others.
+fn sift(
+  entry: Item,
+  occurrences: [Occurrence],
+  reading: Reading,
+  words: Words,
+  spared: Spared,
+  edit marks: [Bool],
+) -> List<Skipped> {
+  claim every one in occurrences {
+    is_marked(marks, one) or any skipped in result { skipped.is_for(reading, one, entry.line) }
+  }
+
+  claim every at, mark in marks {
+    if (old marks)[at] {
+      mark
+    } else {
+      not mark or any one in occurrences { one.first <= at < one.end }
     }
   }
 
-  for at, cluster in reading.clusters {
-    if is_taken[at] { @taken.extend(cluster.places) }
+  must_be_whole = not is_long(entry.query)
+  var left = List<Skipped>()
+  for index, one in occurrences {
+    invariant every done in occurrences[..index] {
+      is_marked(marks, done) or any skipped in left { skipped.is_for(reading, done, entry.line) }
+    }
+
+    invariant every at, mark in marks {
+      if (old marks)[at] {
+        mark
+      } else {
+        not mark or any done in occurrences { done.first <= at < done.end }
+      }
+    }
+
+    if reason_to_keep(words.extent(entry.query, one.start), must_be_whole, spared) is some(reason) {
+      kept = Kept { place: reading.clusters[one.first].places[0], line: entry.line, reason }
+      skipped = Skipped { kept, places: reading.places_of(one) }
+      prove skipped.is_for(reading, one, entry.line)
+      left.push(skipped)
+    } else {
+      mark(edit marks, one)
+    }
   }
+
+  left
+}
+
+fn marked_places(reading: Reading, marks: [Bool]) -> Set<Place> {
+  claim every place: Place {
+    result.has(place)
+      == any at, cluster in reading.clusters { marks.get(at) == true and cluster.places.has(place) }
+  }
+
+  var places = Set<Place>()
+  for at, cluster in reading.clusters {
+    if marks[at] { places.extend(cluster.places) }
+  }
+
+  places
+}
+
+fn Search.read(edit self, reading: Reading, words: Words, entries: [Item], spared: Spared) {
+  claim @misses_nothing(reading, entries)
+  claim @taken.has_all(old @taken) and every skipped in old @skipped { @skipped.has(skipped) }
+  claim every place in @taken {
+    (old @taken).has(place) or is_in_entry(place, reading, entries)
+  }
+
+  // Occurrences may overlap a great deal, so their clusters are marked, and each is taken once.
+  var marks = List.filled(reading.clusters.size, false)
+  for index, entry in entries {
+    invariant marks.size == reading.clusters.size
+    invariant every skipped in old @skipped { @skipped.has(skipped) }
+    invariant every done in entries[..index] {
+      every one: Occurrence {
+        if reading.occurs(done.query, one) {
+          is_marked(marks, one)
+            or any skipped in @skipped { skipped.is_for(reading, one, done.line) }
+        }
+      }
+    }
+
+    invariant every at, cluster in reading.clusters {
+      if marks[at] {
+        every place in cluster.places { is_in_entry(place, reading, entries) }
+      }
+    }
+
+    occurrences = reading.occurrences(entry.query)
+    if not occurrences.is_empty() { @absent.retain(line => line != entry.line) }
+    @skipped.append(sift(entry, occurrences, reading, words, spared, edit marks))
+  }
+
+  @taken.add_all(marked_places(reading, marks))
 }
 
 pub fn search(page: Page, secrets: Secrets) -> Search {
+  claim every reading in readings_of(page) { result.misses_nothing(reading, secrets.entries) }
+
+  // A list takes nothing that its entries wouldn't as passages.
+  claim every place in result.taken {
+    any reading in readings_of(page) { is_in_entry(place, reading, secrets.entries) }
+  }
+
   readings = readings_of(page)
   words = readings.map(reading => words_of(page, reading))
   spared = spared_in(readings, words, secrets.phrases)
   var found = Search { absent: secrets.entries.map(entry => entry.line) }
-  for at, reading in readings { found.read(reading, words[at], secrets.entries, spared) }
+  for at, reading in readings {
+    invariant every done in readings[..at] { found.misses_nothing(done, secrets.entries) }
+    invariant every place in found.taken {
+      any done in readings { is_in_entry(place, done, secrets.entries) }
+    }
+
+    found.read(reading, words[at], secrets.entries, spared)
+  }
 
   found
 }
@@ -96,9 +250,41 @@ fn Kept.order(self) -> (Size, Size, Int, Int) {
 
 // `withheld` is all that's removed from the page in the end.
 pub fn Search.listing(self, withheld: Set<Place>) -> Listing {
-  var kept =
-    @skipped.filter(one => one.places.any(place => not withheld.has(place))).map(one => one.kept)
+  claim every reading: Reading {
+    every entries: List<Item> {
+      if @misses_nothing(reading, entries) and withheld.has_all(@taken) {
+        result.misses_nothing(withheld, reading, entries)
+      }
+    }
+  }
+
+  var kept = List<Kept>()
+  for at, skipped in @skipped {
+    invariant every done in @skipped[..at] {
+      kept.has(done.kept) or every place in done.places { withheld.has(place) }
+    }
+
+    if skipped.places.any(place => not withheld.has(place)) { kept.push(skipped.kept) }
+  }
+
   kept.sort_by(one => one.order())
   kept.dedup()
+  prove every skipped in @skipped {
+    kept.has(skipped.kept) or every place in skipped.places { withheld.has(place) }
+  }
+
+  prove every skipped in @skipped {
+    every reading: Reading {
+      every one: Occurrence {
+        every line: Int {
+          if skipped.is_for(reading, one, line) {
+            is_among(withheld, reading, one)
+              or (kept.has(skipped.kept) and skipped.kept.points_to(reading, one, line))
+          }
+        }
+      }
+    }
+  }
+
   Listing { kept, absent: @absent }
 }
