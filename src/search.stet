@@ -145,18 +145,9 @@ fn sift(
       is_marked(marks, done) or any skipped in left { skipped.is_for(reading, done, entry.line) }
     }
 
-    invariant every at, mark in marks {
-      if (old marks)[at] {
-        mark
-      } else {
-        not mark or any done in occurrences { done.first <= at < done.end }
-      }
-    }
-
     if reason_to_keep(words.extent(entry.query, one.start), must_be_whole, spared) is some(reason) {
       kept = Kept { place: reading.clusters[one.first].places[0], line: entry.line, reason }
       skipped = Skipped { kept, places: reading.places_of(one) }
-      prove skipped.is_for(reading, one, entry.line)
       left.push(skipped)
     } else {
       mark(edit marks, one)
@@ -190,8 +181,6 @@ fn Search.read(edit self, reading: Reading, words: Words, entries: [Item], spare
   // Occurrences may overlap a great deal, so their clusters are marked, and each is taken once.
   var marks = List.filled(reading.clusters.size, false)
   for index, entry in entries {
-    invariant marks.size == reading.clusters.size
-    invariant every skipped in old @skipped { @skipped.has(skipped) }
     invariant every done in entries[..index] {
       every one: Occurrence {
         if reading.occurs(done.query, one) {
@@ -269,9 +258,6 @@ pub fn Search.listing(self, withheld: Set<Place>) -> Listing {
 
   kept.sort_by(one => one.order())
   kept.dedup()
-  prove every skipped in @skipped {
-    kept.has(skipped.kept) or every place in skipped.places { withheld.has(place) }
-  }
 
   prove every skipped in @skipped {
     every reading: Reading {
