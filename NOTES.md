@@ -64,8 +64,8 @@
   quote no values, and count from 0, as in `withhold[0]`.
 - `--cleaned /dev/tty` is refused whenever standard output is a terminal.
 - A run that's refused leaves any earlier cleaned file as it was.
-- A list's lines end with LF or CR LF, and it may begin with a byte order mark. A line is blank if it
-  has only white space. `keep:` has to be in lower case with nothing before it, or the line is an
+- A list's lines end with LF or CR LF, and it may begin with a byte order mark. A line is blank if
+  it has only white space. `keep:` has to be in lower case with nothing before it, or the line is an
   entry. A list that has only phrases has no entries.
 - An entry's letters and digits are counted as they're matched, so ß is two and an accent is none.
 - In a word, a letter that has case is one in Unicode's Lu, Ll or Lt, and a digit is one in Nd. So ™
@@ -77,3 +77,5 @@
   A bold word may be pointed out twice, at a letter and at its copy.
 - An entry of six or more letters and digits is only ever kept as "spared", even inside a word.
 - Occurrences that begin in one character and are kept for different reasons get a line each.
+- With `--list`, an option that's given twice is refused, so that a second list can't replace the
+  first.

@@ -38,7 +38,7 @@ The report goes to standard output. For that example, it's:
 |-|-|
 | 0 | PASS: every withheld character is covered, and no innocent text is obscured |
 | 1 | FAIL: the blackouts fall short of that. The cleaned page is still written |
-| 2 | The page or the command line is wrong, or a passage wasn't found. Nothing is written |
+| 2 | The page, the list or the command line is wrong, or a passage wasn't found. Nothing is written |
 | 3 | The cleaned page or the report couldn't be written |
 
 Release the cleaned page and never the original, even after a PASS. Keep the report private: it
@@ -84,6 +84,52 @@ The proposed rectangles are only in the report, since their widths could spell o
 one, copy its frame and box into `blackouts`. That releases its width, so if each character has a
 rectangle to itself, draw one over them all.
 
+## A customer's list of secrets
+
+`--list FILE` checks any page against a list, and adds to what the page's own passages withhold. The
+list is UTF-8 text with one entry to a line, and may be saved on Windows. Blank lines are skipped.
+
+    Ann
+    Lee
+    60-16-13
+    Bob Roy
+    keep: Lee Street
+
+- An **entry** is looked for as a text passage is, but needn't be on the page. One with six or more
+  letters and digits is withheld wherever it occurs, even inside an IBAN. A shorter one is withheld
+  only where it's whole: no word runs on into its start or out of its end.
+- A line that begins `keep:` is a **phrase to spare**, which has to be whole however long it is. It
+  spares an entry's occurrence that's entirely within it. Those characters still go if a passage,
+  another occurrence, a copy or a second layer withholds them.
+- The run is refused if the list can't be read, has no entries, has a line with nothing to look for,
+  or would be overwritten by `--cleaned`. With a list, no option may be given twice.
+
+The report gains a fifth line, `Listed but kept: N`, and ends with up to two more sections. They
+give the list's lines by number, from 1, and neither changes the verdict. So **check them even after
+a PASS**: the first has every occurrence that's wholly or partly still in the cleaned page, and the
+second may show an entry that was mistyped.
+
+    Listed but kept (check each):
+      block 2, character 7: line 1, inside a word
+      block 3, character 11: line 2, spared by line 5
+
+    Not on the page:
+      line 4
+
+**A word runs on** from one letter that has case to another, from a digit to a digit, and through a
+point or comma between digits. Accents are passed over, and anything else ends it. So "Ann's",
+"x4412" and Chinese names are found, while "annual" and "4412.00" are kept. From one character to
+the next, in any block, it runs on only if the middle of the first's right edge is no farther from
+the middle of the second's left edge than a tenth of the smaller height. This is a guess:
+- It keeps a short secret that touches another word or number, as in "MrLee", "Anns", "4412,5678" or
+  the last digits of an unspaced card number. The report points those out.
+- It takes part of an innocent word that seems to end early. That happens at a hyphen or a line's
+  end, in text that's widely spaced, tightly kerned, vertical or right to left, and where the
+  letters of a ligature share one box. A letter's copy ends a word too, so "Al" is taken from a bold
+  "Also" that's listed as "AAllssoo".
+- Scripts without case, such as Chinese, Arabic and Thai, have no words, so a short entry is taken
+  wherever it occurs. And since spaces are ignored, "Ann" is whole in "an N".
+
 ## What else is withheld
 
 A page may print a secret more than once in one spot. Finding the other printings is a guess, so
@@ -109,19 +155,24 @@ the text beneath. Its copies go too, but it brings in nothing else.
 
 Proved, for any run that finishes:
 - **What's withheld.** The text that's searched is the page's own, whole and in order. The withheld
-  characters are those of every occurrence (with any accents that follow) and every span, their
-  copies, whatever was found beneath all those, the copies of any of them, and no others. Nothing is
-  saved unless every passage was found, and the search fails only if one isn't there. In text that's
-  printed twice, an occurrence is a match with or without the repeats, which isn't always what a
-  person would read.
+  characters are those of every occurrence of a passage (with any accents that follow), every span
+  and whatever a list takes, their copies, whatever was found beneath all those, the copies of any
+  of them, and no others. Nothing is saved unless every passage was found, and the search fails only
+  if one isn't there. In text that's printed twice, an occurrence is a match with or without the
+  repeats, which isn't always what a person would read.
+- **A list.** Every occurrence of an entry is either wholly withheld, or has a line in the report
+  with its first character and the entry's line. A list takes nothing that its entries wouldn't as
+  passages, and never spares what a passage names, or its copies. Which occurrences it keeps is only
+  tested.
 - **What's saved.** The cleaned page is the page that was read, without its passages and withheld
   characters. It has all the others, in order and at the same spot, and the blackouts. Nothing in it
   comes from a withheld character or an emptied block's frame: two pages that differ only in those
   are cleaned to the same page. Its JSON reads back as that page. It's saved only where `--cleaned`
-  says, and only after the program saw that this isn't the original, and is either /dev/null or not
-  standard output.
+  says, and only after the program saw that this isn't the original or the list, and is either
+  /dev/null or not standard output.
 - **What's printed.** The report is made from a copy of that same page that has no text for the
-  withheld characters. Apart from the help, nothing else goes to standard output.
+  withheld characters, and from positions and line numbers for a list. Apart from the help, nothing
+  else goes to standard output.
 - **Cover.** A character is found to be covered only if every point inside its box is under an
   opaque blackout, and to be bare only if no blackout with any opacity overlaps it. For one that's
   partly covered, no point that shows is left out of the pieces that are measured.
@@ -149,6 +200,10 @@ The proofs take these as given, and they're only tested:
   That's tried on random words with ligatures, printed up to three times.
 
 Also only tested:
+- Reading a list, and which of its occurrences are long enough, whole or spared. Those choices, the
+  order of the lines that point them out and the entries that aren't on the page are compared with a
+  model on random text. Overprinted text is tried on examples.
+- That a list never spares a second layer that the passages alone would withhold.
 - That there are no false alarms, so a good page is accepted and passes, and a clear rectangle isn't
   flagged. That, and the percentages and positions, are compared with separate, plain geometry on
   random pages, as are the counts and the exit code.
@@ -156,8 +211,10 @@ Also only tested:
 - The rest of the report: that it lists each exposed, covered and obscured character, which text a
   flag names, and all the wording.
 - That standard output is recognized by any of its names, as a file, a pipe, a socket or a terminal.
-- That error messages quote no values from the page, and that a failed save leaves no partial file.
+- That error messages quote no values from the page or the list, and that a failed save leaves no
+  partial file.
 
 A page of 100,000 characters and 5,000 blackouts takes about a second. The time grows with the
 number of characters times the number of blackouts and text passages. A watermark across that many
 withheld characters takes another second, and 5,000 printings of two texts in one spot take two.
+A list of 200 lines adds about 0.2 s, or two seconds if every line occurs at nearly every character.
