@@ -1,9 +1,10 @@
 # Notes
 
 ## Open questions about the spec
-- Should a word run on past a letter's copy? The ticket passes over accents alone, so it doesn't.
-  Bold "Also" that's listed as "AAllssoo" then has a whole "Al" in it, which that entry withholds.
-  This loses innocent text, but releases nothing.
+- What should a `--context` quote show for a withheld character? The ticket asks for the page's text
+  and makes no exception, but rule 2 keeps withheld characters out of the report. So each one is
+  shown as █, and still counts toward N. Leaving it out would join the text on its two sides, which
+  could make a secret look like a harmless word.
 
 ## Rules that must always hold
 1. A character is called covered only when opaque blackouts together hide its entire box.
@@ -72,6 +73,8 @@
   and ² end a word. So do ´, a soft hyphen and a character whose text is empty.
 - A word runs on past an accent that's a character of its own, whether the letters on both sides are
   close to each other or close to the accent.
+- A word doesn't run on past a letter's copy. So bold "Also" that's listed as "AAllssoo" has a whole
+  "Al" in it, which that entry withholds.
 - In overprinted text, each reading has its own occurrences and words. One that's whole in any
   reading is withheld, and a phrase spares what's between its first and last letters in any reading.
   A bold word may be pointed out twice, at a letter and at its copy.
@@ -79,3 +82,8 @@
 - Occurrences that begin in one character and are kept for different reasons get a line each.
 - With `--list`, an option that's given twice is refused, so that a second list can't replace the
   first.
+- `--context N` ends each line of "Listed but kept" with a quote of its block, from N characters
+  before the one that it names to N after. It changes nothing else. N is from 1 to 100, and needs
+  `--list`.
+- In such a quote, a withheld character is one █ whatever its text, even if it's a space or the
+  character that the line names. A double quote or a █ on the page is shown as it is.
