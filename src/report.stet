@@ -7,6 +7,12 @@ import ./region { Region }
 import ./search { Kept, Listing }
 import ./survey { Finding, is_innocent }
 
+// How many characters to quote on each side of one that a list kept.
+pub type Context = Int where 1 <= it <= 100
+
+// This stands for a withheld character in a quote. Leaving it out would join its neighbors.
+const black_box = "█"
+
 type Kind = covered | partly | see_through | bare
 
 table kind_of(cover: Cover) -> Kind {
@@ -202,22 +208,39 @@ pub fn kept_line(kept: Kept) -> Text {
   "{range(kept.place, kept.place)}: line {kept.line}, {why}"
 }
 
+// The text of each character from `context` before this one to `context` after it.
+fn surroundings(block: [Finding], index: Size, context: Context) -> List<Text> {
+  nearby = block[max(index - context, 0)..min(index + context + 1, block.size)]
+  nearby.map(finding => finding.text else black_box)
+}
+
+fn kept_entry(kept: Kept, blocks: [List<Finding>], context: Context?) -> Text {
+  reach = context else return kept_line(kept)
+  "{kept_line(kept)}: {quote(surroundings(blocks[kept.place.block], kept.place.index, reach))}"
+}
+
 fn kept_count(listing: Listing?) -> Text {
   listed = listing else return ""
   "Listed but kept: {listed.kept.size}\n"
 }
 
-fn list_sections(listing: Listing?) -> Text {
+fn list_sections(blocks: [List<Finding>], listing: Listing?, context: Context?) -> Text {
   claim if listing is some(listed) {
     every kept in listed.kept { result.contains(kept_line(kept)) }
   }
 
   listed = listing else return ""
-  section("Listed but kept (check each)", listed.kept.map(kept_line))
+  entries = listed.kept.map(kept => kept_entry(kept, blocks, context))
+  section("Listed but kept (check each)", entries)
     + section("Not on the page", listed.absent.map(line => "line {line}"))
 }
 
-pub fn write(blocks: [List<Finding>], proposals: [Proposal], listing: Listing? = none) -> Text {
+pub fn write(
+  blocks: [List<Finding>],
+  proposals: [Proposal],
+  listing: Listing? = none,
+  context: Context? = none,
+) -> Text {
   claim result.starts_with(if passes(blocks) { "PASS\n" } else { "FAIL\n" })
   claim every proposal in proposals { result.contains(rectangle_line(proposal.run)) }
   claim every proposal in proposals {
@@ -248,5 +271,5 @@ pub fn write(blocks: [List<Finding>], proposals: [Proposal], listing: Listing? =
     + section("Covered but still present underneath (removed from the cleaned page)", underneath)
     + section("Innocent but obscured (kept in the cleaned page)", obscured)
     + section("Proposed rectangles", proposals.map(proposal_entry))
-    + list_sections(listing)
+    + list_sections(blocks, listing, context)
 }

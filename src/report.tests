@@ -1,6 +1,7 @@
-import ./page { Blackout, Block, Frame, Points, Rect }
+import ./page { Blackout, Block, Frame, Page, Points, Rect }
 import ./proposals { propose }
 import ./samples { line, masked_page, rect }
+import ./search { Reason }
 import ./survey { survey }
 
 fn report_for(blocks: [Block], blackouts: [Blackout]) -> Text {
@@ -154,4 +155,69 @@ test "each exposed, covered or obscured character is listed once, and no other" 
     expect role is :space or obscured.size == Int(role is :innocent and drawing is not :nothing)
     expect obscured.all(said => said.ends_with(drawing.innocent_line))
   }
+}
+
+// The report on a page where a list kept something at each of these places.
+fn kept_report(blocks: [Block], places: [Place], reason: Reason, context: Context?) -> Text {
+  findings = survey(masked_page(blocks))
+  listing = Listing { kept: places.map(place => Kept { place, line: 1, reason }), absent: [3] }
+  write(findings, propose(findings), listing, context)
+}
+
+fn quote_at(text: Str, index: Size, context: Context) -> Text {
+  report = kept_report([line(text)], [Place { block: 0, index }], :inside_a_word, context)
+  rest = report.cut_text("inside a word: ").1 else panic("there's no quote")
+  rest.lines()[0]
+}
+
+test quote_at {
+  "Your annual fee is due.", 5, 9 => `"Your annual fee"`
+  "a Leeds b", 4, 3               => `" Leeds "`
+  "L", 0, 100                     => `"L"`
+  "say \"Leeds\"", 5, 5           => `"say "Leeds""`
+  "a\n\u{1b}b\u{202e}", 2, 2      => "\"a\u{fffd}\u{fffd}b\u{fffd}\""
+  "Mr ### MrsLee", 10, 6          => `"██ MrsLee"`
+  "##eds", 0, 2                   => `"██e"`
+}
+
+// A character's text on the page, and in a quote.
+table Glyph | text: Str  | quoted: Str {
+  letter    | "a"        | "a"
+  space     | " "        | " "
+  empty     | ""         | ""
+  several   | "Ann"      | "Ann"
+  ligature  | "\u{fb03}" | "\u{fb03}"
+  accent    | "\u{301}"  | "\u{301}"
+  newline   | "\n"       | "\u{fffd}"
+  secret    | "#"        | "█"
+}
+
+fn block_of(glyphs: [Glyph], at: Int) -> Block {
+  var block = line("x".repeat(glyphs.size), Frame { y: Points(14 * at) })
+  for index, glyph in glyphs { block.characters[index].text = glyph.text }
+  block
+}
+
+test "a context adds its quote to each kept line, and changes nothing else" (
+  rows: List<List<Glyph>>,
+  context: Context,
+  is_spared: Bool,
+) {
+  blocks = List.filled_by(rows.size, at => block_of(rows[at], at))
+  places = Page { blocks, blackouts: [], withhold: [] }.places()
+  reason: Reason = if is_spared { :spared_by(2) } else { :inside_a_word }
+  why = if is_spared { "spared by line 2" } else { "inside a word" }
+  var expected = kept_report(blocks, places, reason, none)
+  for Place { block, index } in places {
+    var around = ""
+    for at, glyph in rows[block] {
+      if (at - index).abs() <= context { around.add(glyph.quoted) }
+    }
+
+    plain = "  block {block + 1}, character {index + 1}: line 1, {why}"
+    expect expected.count("{plain}\n") == 1
+    expected = expected.replace("{plain}\n", "{plain}: \"{around}\"\n")
+  }
+
+  expect kept_report(blocks, places, reason, context) == expected
 }

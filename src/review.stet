@@ -2,7 +2,7 @@
 import ./masked { Masked, MaskedBlock }
 import ./page { Page }
 import ./proposals { Proposal, Run, do_touch, is_touched, is_within, propose }
-import ./report { flagged, kept_line, rectangle_line }
+import ./report { Context, flagged, kept_line, rectangle_line }
 import ./search { Listing }
 import ./survey { Finding, describes, is_blacked_out, is_innocent, is_unobscured, survey }
 
@@ -40,9 +40,9 @@ spec fn is_clear(run: Run, page: Masked) -> Bool {
   }
 }
 
-pub fn review(page: Masked, listing: Listing? = none) -> Review {
+pub fn review(page: Masked, listing: Listing? = none, context: Context? = none) -> Review {
   claim result.cleaned == page.cleaned()
-  claim result.report == report.write(survey(page), propose(survey(page)), listing)
+  claim result.report == report.write(survey(page), propose(survey(page)), listing, context)
   claim result.passes == report.passes(survey(page))
 
   // A page never passes with a secret showing, or with innocent text obscured.
@@ -73,7 +73,7 @@ pub fn review(page: Masked, listing: Listing? = none) -> Review {
 
   Review {
     cleaned: page.cleaned(),
-    report: report.write(findings, proposals, listing),
+    report: report.write(findings, proposals, listing, context),
     passes: report.passes(findings),
   }
 }
