@@ -1,10 +1,11 @@
-// blackboxes PAGE --cleaned FILE [--list FILE]
+// blackboxes PAGE --cleaned FILE [--list FILE [--context N]]
 import cli
 import io
 import system
 import ./masked
 import ./page
 import ./passages
+import ./report { Context }
 import ./review { review }
 import ./search { Listing, Search, search }
 import ./secrets { Secrets }
@@ -33,15 +34,16 @@ claim before io.save(path, _, _) {
 // withheld characters masked. The report only follows a save that worked.
 claim before io.save(path, contents, _) {
   any cli.read<Options>(_, _, _, _, _) returned options {
-    path == options.cleaned.path() and any review(safe, listing) returned outcome {
+    path == options.cleaned.path() and any review(safe, listing, context) returned outcome {
       is_masked_from(options.page.path(), options.list?.path(), safe, listing)
+        and context == options.context
         and contents == outcome.cleaned.encode().bytes
     }
   }
 }
 
 claim before io.write_stdout(printed) {
-  io.save returned _ and any review(_, _) returned outcome { printed == outcome.report.bytes }
+  io.save returned _ and any review(_, _, _) returned outcome { printed == outcome.report.bytes }
 }
 
 claim never uses files except [io.read, io.is_same_file, io.save]
@@ -89,10 +91,11 @@ data Options {
   page: cli.File,
   cleaned: cli.File,  // where to write the page without its withheld characters
   list: cli.File?,    // a customer's secrets, one to a line, which needn't be on the page
-}
+  context: Context?,  // with --list, quote N characters on each side of what it keeps
+} where context is none or list is not none, "--context needs --list"
 
 Options is cli.Cli {
-  page as "PAGE", cleaned as "--cleaned FILE", list as "--list FILE"
+  page as "PAGE", cleaned as "--cleaned FILE", list as "--list FILE", context as "--context N"
 }
 
 // Each case holds the message for the user.
@@ -161,7 +164,7 @@ fn run(options: Options) -> Bool {
 
   (safe, listing) = read_masked(options.page.path(), list)
   check_destination(options.page.path(), list, options.cleaned.path())
-  outcome = review(safe, listing)
+  outcome = review(safe, listing, options.context)
   io.save(options.cleaned.path(), outcome.cleaned.encode()) catch e {
     fail Failure.write_failed("{e}")
   }
@@ -189,7 +192,7 @@ fn main() -> u8 {
   }
 
   claim if result <= 1 {
-    every review(_, _) returned outcome { (result == 0) == outcome.passes }
+    every review(_, _, _) returned outcome { (result == 0) == outcome.passes }
   }
 
   claim if result == 2 { not io.save called and not io.write_stdout called }
