@@ -210,11 +210,25 @@ pub fn kept_line(kept: Kept) -> Text {
 
 // The text of each character from `context` before this one to `context` after it.
 fn surroundings(block: [Finding], index: Size, context: Context) -> List<Text> {
+  claim if index < block.size {
+    before = min(context, index)
+    after = min(context, block.size - 1 - index)
+    result.size == before + 1 + after and every at, shown in result {
+      match block[index - before + at].text {
+        some(text) => shown == text
+        none => shown == "█"
+      }
+    }
+  }
+
   nearby = block[max(index - context, 0)..min(index + context + 1, block.size)]
   nearby.map(finding => finding.text else black_box)
 }
 
-fn kept_entry(kept: Kept, blocks: [List<Finding>], context: Context?) -> Text {
+pub fn kept_entry(kept: Kept, blocks: [List<Finding>], context: Context?) -> Text {
+  claim result.starts_with(kept_line(kept))
+  claim if context is none { result == kept_line(kept) }
+
   reach = context else return kept_line(kept)
   "{kept_line(kept)}: {quote(surroundings(blocks[kept.place.block], kept.place.index, reach))}"
 }
@@ -226,7 +240,9 @@ fn kept_count(listing: Listing?) -> Text {
 
 fn list_sections(blocks: [List<Finding>], listing: Listing?, context: Context?) -> Text {
   claim if listing is some(listed) {
-    every kept in listed.kept { result.contains(kept_line(kept)) }
+    every kept in listed.kept {
+      result.contains(kept_line(kept)) and result.contains(kept_entry(kept, blocks, context))
+    }
   }
 
   listed = listing else return ""
@@ -248,7 +264,9 @@ pub fn write(
   }
 
   claim if listing is some(listed) {
-    every kept in listed.kept { result.contains(kept_line(kept)) }
+    every kept in listed.kept {
+      result.contains(kept_line(kept)) and result.contains(kept_entry(kept, blocks, context))
+    }
   }
 
   var exposed = List<Text>(), underneath = List<Text>(), obscured = List<Text>()

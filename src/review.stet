@@ -2,7 +2,7 @@
 import ./masked { Masked, MaskedBlock }
 import ./page { Page }
 import ./proposals { Proposal, Run, do_touch, is_touched, is_within, propose }
-import ./report { Context, flagged, kept_line, rectangle_line }
+import ./report { Context, flagged, kept_entry, kept_line, rectangle_line }
 import ./search { Listing }
 import ./survey { Finding, describes, is_blacked_out, is_innocent, is_unobscured, survey }
 
@@ -58,9 +58,12 @@ pub fn review(page: Masked, listing: Listing? = none, context: Context? = none) 
         or result.report.bytes.contains(flagged(rectangle_line(proposal.run))))
   }
 
-  // The report points out all that a list kept.
+  // The report points out all that a list kept, with a quote if there's a context.
   claim if listing is some(listed) {
-    every kept in listed.kept { result.report.contains(kept_line(kept)) }
+    every kept in listed.kept {
+      result.report.contains(kept_line(kept))
+        and result.report.contains(kept_entry(kept, survey(page), context))
+    }
   }
 
   findings = survey(page)
@@ -85,10 +88,25 @@ spec fn keep_the_same(a: MaskedBlock, b: MaskedBlock) -> Bool {
 }
 
 // Nothing in the cleaned page comes from a withheld character, or from an emptied block's frame.
-pub proof fn secrets_leave_no_trace(a: Masked, b: Masked, for_a: Listing?, for_b: Listing?) {
+pub proof fn secrets_leave_no_trace(
+  a: Masked,
+  b: Masked,
+  for_a: Listing?,
+  for_b: Listing?,
+  context: Context?,
+) {
   require a.blackouts == b.blackouts and a.blocks.size == b.blocks.size
   require every at, block in a.blocks { keep_the_same(block, b.blocks[at]) }
-  claim if review(a, for_a) returns first {
-    if review(b, for_b) returns second { first.cleaned == second.cleaned }
+  claim if review(a, for_a, context) returns first {
+    if review(b, for_b, context) returns second { first.cleaned == second.cleaned }
+  }
+}
+
+// A context changes neither the cleaned page nor the verdict.
+pub proof fn context_only_affects_the_report(page: Masked, listing: Listing?, context: Context) {
+  claim if review(page, listing, context) returns quoted {
+    if review(page, listing) returns plain {
+      quoted.cleaned == plain.cleaned and quoted.passes == plain.passes
+    }
   }
 }
