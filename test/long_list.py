@@ -18,8 +18,8 @@ def row(text, at, shifts=(0,)):
     return {"frame": {"y": 14 * at, "angle": 0.3}, "characters": characters}
 
 
-def check(name, blocks, lines, left, kept, absent):
-    """`left` is the text that remains in each block."""
+def check(name, blocks, lines, left, kept, absent, options=()):
+    """`left` is the text that remains in each block. Returns the report."""
     assert len(lines) == 200 and sum(len(block["characters"]) for block in blocks) == 100_000
     with open("page.json", "w") as file:
         file.write(json.dumps({"blocks": blocks, "blackouts": [], "withhold": []}))
@@ -28,7 +28,7 @@ def check(name, blocks, lines, left, kept, absent):
 
     command = [os.environ["PROGRAM"], "page.json", "--cleaned", "clean.json", "--list", "list.txt"]
     before = sum(resource.getrusage(resource.RUSAGE_CHILDREN)[:2])
-    run = subprocess.run(command, capture_output=True, text=True, timeout=60)
+    run = subprocess.run([*command, *options], capture_output=True, text=True, timeout=60)
     seconds = sum(resource.getrusage(resource.RUSAGE_CHILDREN)[:2]) - before
     print(f"{name}: {seconds:.1f} s", flush=True)
 
@@ -39,6 +39,7 @@ def check(name, blocks, lines, left, kept, absent):
         cleaned = json.load(file)["blocks"]
     assert {"".join(c["text"] for c in block["characters"]) for block in cleaned} == {left}
     assert seconds < MAX_SECONDS
+    return run.stdout
 
 
 TEXT = "Bob paid 98765432 to Bobby, Bob Street. " * 5
@@ -54,3 +55,15 @@ zeros = [row("0" * 200, at) for at in range(500)]
 check("overlapping entries", zeros, ["0" * n for n in range(6, 206)], "", 0, 0)
 lines = ["keep: " + "王" * n for n in range(1, 101)] + ["王" * n for n in range(101, 201)]
 check("overlapping phrases", [row("王" * 200, at) for at in range(500)], lines, "", 0, 0)
+
+# The widest context, at nearly every character.
+blocks = [row("Bob " + "0" * 196, at) for at in range(500)]
+lines = ["Bob", "00"] + [f"Customer {n}" for n in range(198)]
+report = check("quoted", blocks, lines, " " + "0" * 196, 500 * 195, 198, ["--context", "100"])
+shown = "███ " + "0" * 196
+assert "".join(
+    f'  block {block + 1}, character {at + 1}: line 2, inside a word: '
+    f'"{shown[max(at - 100, 0):at + 101]}"\n'
+    for block in range(500)
+    for at in range(4, 199)
+) in report
