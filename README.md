@@ -116,6 +116,21 @@ second may show an entry that was mistyped.
     Not on the page:
       line 4
 
+**To see the text around each one,** add `--context N`, where N is a whole number from 1 to 100. Any
+other value is refused, and so is `--context` without `--list`. Each line of the first section then
+ends with a quote, from N characters before the one that it names to N after. Nothing else changes.
+With `--context 9`:
+
+    Listed but kept (check each):
+      block 1, character 6: line 1, inside a word: "Your annual fee"
+      block 2, character 8: line 2, inside a word: "Ref MrsLee"
+      block 3, character 8: line 2, spared by line 5: "███, 4 Lee Street"
+
+Characters are counted as they are in the rest of the report, so a space, a copy or a ligature is
+one. A quote stops at the ends of its block, isn't trimmed, and doesn't mark where it's cut off.
+It's spelled as the page has it, except that a control character is shown as �, and **a withheld
+character as █**. It may well show a secret that the list kept, so keep the report private.
+
 **A word runs on** from one letter that has case to another, from a digit to a digit, and through a
 point or comma between digits. Accents are passed over, and anything else ends it. So "Ann's",
 "x4412" and Chinese names are found, while "annual" and "4412.00" are kept. From one character to
@@ -171,8 +186,11 @@ Proved, for any run that finishes:
   says, and only after the program saw that this isn't the original or the list, and is either
   /dev/null or not standard output.
 - **What's printed.** The report is made from a copy of that same page that has no text for the
-  withheld characters, and from positions and line numbers for a list. Apart from the help, nothing
-  else goes to standard output.
+  withheld characters, from positions and line numbers for a list, and from the N of `--context`.
+  Apart from the help, nothing else goes to standard output.
+- **Context.** The text that's picked for a quote is that of just the characters within N of a given
+  one in its block, in order, with █ for each that's withheld. `--context` changes neither the
+  cleaned page nor the verdict. That each line gets the quote for its own spot is only tested.
 - **Cover.** A character is found to be covered only if every point inside its box is under an
   opaque blackout, and to be bare only if no blackout with any opacity overlaps it. For one that's
   partly covered, no point that shows is left out of the pieces that are measured.
@@ -203,6 +221,9 @@ Also only tested:
 - Reading a list, and which of its occurrences are long enough, whole or spared. Those choices, the
   order of the lines that point them out and the entries that aren't on the page are compared with a
   model on random text. Overprinted text is tried on examples.
+- That `--context` adds each kept line's own quote to its end, with control characters replaced, and
+  changes nothing else in the report. That's compared with a model on random text. Which values it
+  refuses is tried on examples.
 - That a list never spares a second layer that the passages alone would withhold.
 - That there are no false alarms, so a good page is accepted and passes, and a clear rectangle isn't
   flagged. That, and the percentages and positions, are compared with separate, plain geometry on
@@ -218,3 +239,4 @@ A page of 100,000 characters and 5,000 blackouts takes about a second. The time 
 number of characters times the number of blackouts and text passages. A watermark across that many
 withheld characters takes another second, and 5,000 printings of two texts in one spot take two.
 A list of 200 lines adds about 0.2 s, or two seconds if every line occurs at nearly every character.
+`--context 100` adds about 0.2 s and 15 MB of report for every 100,000 lines that it quotes.
