@@ -168,43 +168,45 @@ the text beneath. Its copies go too, but it brings in nothing else.
 
 ## What's proved, and what's only tested
 
+Here, an **occurrence** is a match in the characters as they're listed, with or without the copies.
+That isn't always what a person would read. If other text is listed in the middle of a secret, such
+as another column or a scan's second layer, the secret isn't found, and no proof protects it.
+**Innocent text** is any character that isn't withheld and isn't white space.
+
 Proved, for any run that finishes:
-- **What's withheld.** The text that's searched is the page's own, whole and in order. The withheld
-  characters are those of every occurrence of a passage (with any accents that follow), every span
-  and whatever a list takes, their copies, whatever was found beneath all those, the copies of any
-  of them, and no others. Nothing is saved unless every passage was found, and the search fails only
-  if one isn't there. In text that's printed twice, an occurrence is a match with or without the
-  repeats, which isn't always what a person would read.
-- **A list.** Every occurrence of an entry is either wholly withheld, or has a line in the report
-  with its first character and the entry's line. A list takes nothing that its entries wouldn't as
-  passages, and never spares what a passage names, or its copies. Which occurrences it keeps is only
-  tested.
-- **What's saved.** The cleaned page is the page that was read, without its passages and withheld
-  characters. It has all the others, in order and at the same spot, and the blackouts. Nothing in it
-  comes from a withheld character or an emptied block's frame: two pages that differ only in those
-  are cleaned to the same page. Its JSON reads back as that page. It's saved only where `--cleaned`
-  says, and only after the program saw that this isn't the original or the list, and is either
-  /dev/null or not standard output.
-- **What's printed.** The report is made from a copy of that same page that has no text for the
-  withheld characters, from positions and line numbers for a list, and from the N of `--context`.
-  Apart from the help, nothing else goes to standard output.
-- **Context.** The text that's picked for a quote is that of just the characters within N of a given
-  one in its block, in order, with █ for each that's withheld. `--context` changes neither the
-  cleaned page nor the verdict. That each line gets the quote for its own spot is only tested.
-- **Cover.** A character is found to be covered only if every point inside its box is under an
-  opaque blackout, and to be bare only if no blackout with any opacity overlaps it. For one that's
-  partly covered, no point that shows is left out of the pieces that are measured.
-- **The verdict.** PASS means that every withheld character is covered, and that no blackout with
-  any opacity overlaps innocent text. Apart from the help, exit codes 0 and 1 mean that both outputs
-  were written, and agree with the report's first line. With 2, neither was written.
-- **Proposals.** Every withheld character is wholly inside a rectangle that the report proposes. A
-  rectangle is for a run of them in one block, with no innocent text listed between them. It has no
-  margin, no level line across it passes between its characters, and no gap in it is wider than it's
-  high.
-- **Flags.** A rectangle that has any point in common with the box of innocent text has a FLAGGED
+- **What's withheld.** The whole page is searched. These are withheld, and nothing else: every
+  occurrence of a passage with any accents that follow it, every span, whatever a list takes, any
+  second layer that's found beneath those or their copies, and the copies of all of them. Nothing is
+  saved unless every passage was found, and a passage that has an occurrence is always found.
+- **A list.** Every occurrence of an entry is either wholly withheld or pointed out in the report.
+  Which of the two happens is only tested. A list takes nothing but occurrences of its entries, and
+  never spares what a passage names, or its copies.
+- **What's saved.** The cleaned page has no passages and no withheld characters. It has all the
+  other characters, in order and at the same spot, and the blackouts. Nothing in it comes from a
+  withheld character or an emptied block's frame. Its JSON reads back as the same page.
+- **Where it's saved.** It's saved only where `--cleaned` says. The program first checks that this
+  isn't the original, the list or standard output, though both outputs may go to /dev/null.
+- **What's printed.** The report is made without the text of the withheld characters, so it can't
+  quote them. Of a list, it has only positions and line numbers. Apart from the help, nothing else
+  goes to standard output.
+- **Context.** A quote is made of just the characters within N of one spot in its block, in order,
+  with █ for each that's withheld. That it's the spot that its line names is only tested.
+  `--context` changes neither the cleaned page nor the verdict.
+- **Cover.** A character counts as covered only if opaque blackouts hide every point inside its box.
+  It counts as having no blackout only if none overlaps it, apart from those with opacity 0. If it's
+  partly covered, no point that shows is left out of what's measured.
+- **The verdict.** PASS means that every withheld character is covered, and that no blackout with an
+  opacity above 0 overlaps innocent text. Apart from the help, exit codes 0 and 1 mean that both
+  outputs were written, and agree with the report's first line. With 2, neither was written.
+- **Proposals.** Every withheld character is wholly inside a proposed rectangle. Each rectangle is
+  for a run of them in one block, with no innocent text listed between them. It has no margin, no
+  empty strip from side to side, as between two lines, and no gap that's wider than it's high.
+- **Flags.** A rectangle that touches the box of innocent text, even at one point, has a FLAGGED
   line under it in the report.
 
 The proofs take these as given, and they're only tested:
+- Printing the right numbers in the report: a rectangle's box and frame, and the block, character
+  and list line that it points to.
 - Turning an angle into a direction. It's rounded to nine places, and exact for quarter turns. No
   other rounding affects whether a box is covered or touched.
 - Which spellings count as the same: case, ligatures, accents, apostrophes, spaces and dashes. The
