@@ -818,3 +818,44 @@ test "so is a context without a list, or a second one" with scenarios {
     expect read_file("clean.json") is none
   })
 }
+
+test "a list's lines may end with CR alone, and begin with a byte order mark" with scenarios {
+  original = unmarked(lines(["Ann and Bob Roy", "4 Lee Street"]))
+  report = """
+    FAIL
+    Withheld characters: 10 (0 covered, 10 exposed)
+    Innocent characters obscured: 0
+    Proposed rectangles: 2 (0 flagged)
+    Listed but kept: 1
+
+    Withheld but exposed (removed from the cleaned page):
+      block 1, characters 1-3: all shows, with no blackout
+      block 1, characters 9-15: all shows, with no blackout
+
+    Proposed rectangles:
+      block 1, characters 1-3: box [0, 0, 18, 10] in frame x 72, y 100, angle 0
+      block 1, characters 9-15: box [48, 0, 90, 10] in frame x 72, y 100, angle 0
+
+    Listed but kept (check each):
+      block 2, character 3: line 5, spared by line 6
+
+    Not on the page:
+      line 4
+
+    """
+  with_list("Ann\rBob Roy\r\rZoe\rLee\r\n\u{feff}keep: Lee Street\r\n", () => {
+    expect released(original, report, list_command) == [" and ", "4 Lee Street"]
+  })
+}
+
+test "a list that has a control character is refused, as one in UTF-16 is" with scenarios {
+  (list, number) = each(
+    ("Ann\nBob Roy\n".char_list().map(c => "{c}\u{0}").join(""), 1),
+    ("Mr\tLee\n\nAnn\u{b}Bob Roy\n", 3),
+  )
+  with_list(list, () => {
+    expect run_command(list_command)
+      == refusal("bad list: line {number}: has a control character or a Unicode line break")
+    expect read_file("clean.json") is none
+  })
+}
