@@ -65,9 +65,11 @@
   quote no values, and count from 0, as in `withhold[0]`.
 - `--cleaned /dev/tty` is refused whenever standard output is a terminal.
 - A run that's refused leaves any earlier cleaned file as it was.
-- A list's lines end with LF or CR LF, and it may begin with a byte order mark. A line is blank if
-  it has only white space. `keep:` has to be in lower case with nothing before it, or the line is an
-  entry. A list that has only phrases has no entries.
+- A list's line is blank if it has only white space. `keep:` has to be in lower case with nothing
+  before it but byte order marks, or the line is an entry. A list that has only phrases has no
+  entries.
+- A list that isn't UTF-8 is refused with no line number. Otherwise a line with a control character
+  is named ahead of any other fault, even if it's blank.
 - An entry's letters and digits are counted as they're matched, so ß is two and an accent is none.
 - In a word, a letter that has case is one in Unicode's Lu, Ll or Lt, and a digit is one in Nd. So ™
   and ² end a word. So do ´, a soft hyphen and a character whose text is empty.

@@ -87,7 +87,8 @@ rectangle to itself, draw one over them all.
 ## A customer's list of secrets
 
 `--list FILE` checks any page against a list, and adds to what the page's own passages withhold. The
-list is UTF-8 text with one entry to a line, and may be saved on Windows. Blank lines are skipped.
+list is UTF-8 text with one entry to a line. A line ends with LF, CR LF or CR. Blank lines are
+skipped, and so is a byte order mark at the start of any line.
 
     Ann
     Lee
@@ -102,7 +103,8 @@ list is UTF-8 text with one entry to a line, and may be saved on Windows. Blank 
   spares an entry's occurrence that's entirely within it. Those characters still go if a passage,
   another occurrence, a copy or a second layer withholds them.
 - The run is refused if the list can't be read, has no entries, has a line with nothing to look for,
-  or would be overwritten by `--cleaned`. With a list, no option may be given twice.
+  or would be overwritten by `--cleaned`. It's also refused if a line has U+2028, U+2029 or any
+  control character but a tab, as a list in UTF-16 does. With a list, no option may be given twice.
 
 The report gains a fifth line, `Listed but kept: N`, and ends with up to two more sections. They
 give the list's lines by number, from 1, and neither changes the verdict. So **check them even after

@@ -71,9 +71,13 @@ test "a character between two names ends the line, is refused, or is part of the
     if c is '\n' | '\r' {
       expect read(source).entries == [item(1, "Lee"), item(2, "Ann"), item(3, "Bob")]
     } else if code is 0..=8 | 0xb..=0x1f | 0x7f..=0x9f | 0x2028 | 0x2029 {
-      expect read(source) fails _
+      expect read(source) fails :control_character(2)
     } else {
       expect read(source).entries == [item(1, "Lee"), item(2, "Ann{c}Bob")]
     }
   }
+}
+
+test "the first line with a control character is named, even if it's blank or follows a bad one" {
+  expect read("'\r\u{c}\rAnn\u{0}") fails :control_character(2)
 }
