@@ -859,3 +859,44 @@ test "a list that has a control character is refused, as one in UTF-16 is" with 
     expect read_file("clean.json") is none
   })
 }
+
+test "a name is found though it's typed on a form's underscores" with scenarios {
+  frame = Frame { x: 72, y: 100 }
+  underscores = List.filled_by(12, at => {
+    left = Points(5 * at - 9)
+    Character { text: "_", box: rect(left, 0, left + 5, 10) }
+  })
+
+  typed = (line("Bob Roy").characters + underscores).sorted_by(character => character.box.left)
+  original = unmarked([
+    Block { frame, characters: typed },
+    line("bob_roy.pdf", Frame { x: 72, y: 120 }),
+    line("ann_fee", Frame { x: 72, y: 140 }),
+  ])
+
+  report = """
+    FAIL
+    Withheld characters: 25 (0 covered, 25 exposed)
+    Innocent characters obscured: 0
+    Proposed rectangles: 3 (3 flagged)
+    Listed but kept: 0
+
+    Withheld but exposed (removed from the cleaned page):
+      block 1, characters 3-17: all shows, with no blackout
+      block 2, characters 1-7: all shows, with no blackout
+      block 3, characters 1-3: all shows, with no blackout
+
+    Proposed rectangles:
+      block 1, characters 3-17: box [0, 0, 42, 10] in frame x 72, y 100, angle 0
+        FLAGGED: overlaps "_" at block 1, character 2
+        FLAGGED: overlaps "_" at block 1, character 18
+      block 2, characters 1-7: box [0, 0, 42, 10] in frame x 72, y 120, angle 0
+        FLAGGED: meets the edge of "." at block 2, character 8
+      block 3, characters 1-3: box [0, 0, 18, 10] in frame x 72, y 140, angle 0
+        FLAGGED: meets the edge of "_" at block 3, character 4
+
+    """
+  with_list("Bob Roy\nAnn\n", () => {
+    expect released(original, report, list_command) == ["____", ".pdf", "_fee"]
+  })
+}
