@@ -22,6 +22,7 @@ table Glyph      | text: Str  | twin: Str  | plain: Str {
   minus          | "\u{2212}" | "-"        | "-"
   apostrophe     | "\u{2019}" | "'"        | ""
   backtick       | "`"        | "\u{2032}" | ""
+  underscore     | "_"        | "\u{ff3f}" | ""
   unrecognized   | ""         | " "        | ""
 }
 

@@ -128,18 +128,19 @@ test "a phrase spares its entry in every reading of overprinted text" {
 
 // The rest compares the search with a model of the rules, on plain ASCII that's never overprinted.
 // In `plain`, ^ is an accent and # is a letter that has no case.
-table Glyph | text: Str  | plain: Str {
-  a         | "a"        | "a"
-  capital_a | "Á"        | "a"
-  ligature  | "\u{fb00}" | "ff"
-  one       | "1"        | "1"
-  ones      | "111"      | "111"
-  point     | "."        | "."
-  words     | "a a1"     | "a a1"
-  space     | " "        | " "
-  dash      | "\u{2013}" | "-"
-  accent    | "¨"        | "^"
-  chinese   | "王"       | "#"
+table Glyph  | text: Str  | plain: Str {
+  a          | "a"        | "a"
+  capital_a  | "Á"        | "a"
+  ligature   | "\u{fb00}" | "ff"
+  one        | "1"        | "1"
+  ones       | "111"      | "111"
+  point      | "."        | "."
+  words      | "a a1"     | "a a1"
+  space      | " "        | " "
+  underscore | "_"        | " "
+  dash       | "\u{2013}" | "-"
+  accent     | "¨"        | "^"
+  chinese    | "王"       | "#"
 }
 
 // A character's text, and how far it is from the one before.
