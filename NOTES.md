@@ -5,6 +5,10 @@
   and makes no exception, but rule 2 keeps withheld characters out of the report. So each one is
   shown as █, and still counts toward N. Leaving it out would join the text on its two sides, which
   could make a secret look like a harmless word.
+- Should "_-500" find "_500"? Underscores are ignored as spaces are, so it's looked for as "-500",
+  whose dash has to be there. But the owner also asks that no secret stop being removed, and while
+  underscores counted, that dash was ignored as an inner one. It only matters for a passage or an
+  entry that has an underscore and then a dash at one end.
 
 ## Rules that must always hold
 1. A character is called covered only when opaque blackouts together hide its entire box.
@@ -30,16 +34,17 @@
   alike. If a passage matches part of a character, the whole character is withheld.
 - An accent is any nonspacing mark that's left when Unicode takes a character apart (NFKD). That
   includes the Greek iota subscript, Japanese voicing marks, and many Indic and Thai vowel signs.
-  The apostrophes are ' ‘ ’ ‚ ‛ ʼ ´ ` and ′. A passage that has only these, accents and spaces has
-  nothing to look for, and is refused.
+  The apostrophes are ' ‘ ’ ‚ ‛ ʼ ´ ` and ′. A passage or a list's line that has only these, accents,
+  underscores and spaces has nothing to look for, and is refused.
 - The accents that follow an occurrence as characters of their own are withheld, as in "Zoe¨", even
   if they're a row of ¯ in the next block. An accent before its first letter isn't, and nor is an
   apostrophe at either end. A ´ that follows it is withheld only if the passage ends with an acute
   accent, so "José" takes all of "Jose´", and "Ann" leaves the "´s" of "Ann´s".
 - The Turkish ı and İ match i, since each differs only by case from I or i.
 - Dashes aren't ignored in a passage that begins or ends with one, such as "-500".
-- The spaces, dashes, accents and apostrophes inside an occurrence are withheld, and have to be
-  covered like its letters.
+- The spaces, underscores, dashes, accents and apostrophes inside an occurrence are withheld, and
+  have to be covered like its letters. Underscores at its ends stay, as innocent text, unless they
+  go as copies or a second layer.
 - A passage is also looked for with the copies left out, so "Bob" is found in bold text that's
   printed as "BBoobb". A letter that's printed at least twice as often as those beside it is also
   read as a double letter, since the "ff" in a bold "Jeff" may be a ligature with one box. That

@@ -68,9 +68,10 @@ with too large a shift, stays in the cleaned page. The known cases are listed be
   page, and turned clockwise about that point by `angle` degrees, from -360 to 360.
 - Numbers have at most four decimal places, and coordinates are from -100,000 to 100,000.
 - **Opacity** is from 0 to 1, and is 1 if it's left out. Only 1 hides anything.
-- A **text** passage withholds every occurrence, ignoring case, spaces, dashes, accents and
-  apostrophes. So "Müller" finds "MULLER" and "M¨uller", and "O'Brien" finds "OBRIEN". It may run
-  from one block into the next, so list blocks and characters in reading order.
+- A **text** passage withholds every occurrence, ignoring case, spaces, underscores, dashes, accents
+  and apostrophes. So "Müller" finds "MULLER" and "M¨uller", "O'Brien" finds "OBRIEN", and "Bob"
+  finds `_B_o_b_` on a form. It may run from one block into the next, so list blocks and characters
+  in reading order.
 - **Other spellings have to be listed as passages of their own.** These don't match: "MUELLER" for
   "Müller", "ø" for "o" or "ł" for "l", dots in a number, another script's digits, a separate ˆ, ˇ
   or ʻ, and a control character or an Arabic tatweel inside a word.
@@ -135,9 +136,10 @@ character as █**. It may well show a secret that the list kept, so keep the re
 
 **A word runs on** from one letter that has case to another, from a digit to a digit, and through a
 point or comma between digits. Accents are passed over, and anything else ends it. So "Ann's",
-"x4412" and Chinese names are found, while "annual" and "4412.00" are kept. From one character to
-the next, in any block, it runs on only if the middle of the first's right edge is no farther from
-the middle of the second's left edge than a tenth of the smaller height. This is a guess:
+"ann_fee", "x4412" and Chinese names are found, while "annual" and "4412.00" are kept. From one
+character to the next, in any block, it runs on only if the middle of the first's right edge is no
+farther from the middle of the second's left edge than a tenth of the smaller height. This is a
+guess:
 - It keeps a short secret that touches another word or number, as in "MrLee", "Anns", "4412,5678" or
   the last digits of an unspaced card number. The report points those out.
 - It takes part of an innocent word that seems to end early. That happens at a hyphen or a line's
@@ -211,9 +213,9 @@ The proofs take these as given, and they're only tested:
   and list line that it points to.
 - Turning an angle into a direction. It's rounded to nine places, and exact for quarter turns. No
   other rounding affects whether a box is covered or touched.
-- Which spellings count as the same: case, ligatures, accents, apostrophes, spaces and dashes. The
-  search is compared with a model on random text that has all of them, which also checks which
-  characters count as accents that follow.
+- Which spellings count as the same: case, ligatures, accents, apostrophes, spaces, underscores and
+  dashes. The search is compared with a model on random text that has all of them, which also checks
+  which characters count as accents that follow.
 - Measuring whether two characters are close enough to be copies. Areas are in floating point.
 - Finding the characters that are beneath withheld ones. That's compared with a count of squares,
   and with separate geometry at random angles. It's only proved that none is taken if every named

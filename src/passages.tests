@@ -45,6 +45,8 @@ test marked {
   "DEMİR, DEMI\u{307}R", "Demir"        => "#####, ######"
   "Żak, Zak", "żak"                     => "###, ###"
   "STRASSE", "Straße"                   => "#######"
+  "_A_l_ Al", "_Al_"                    => "_###_ ##"
+  "500 or -500", "_-500"                => "500 or ####"
   "121212", "1212"                      => "######"
   "asleep", "Lee"                       => "as###p"
 }
@@ -61,7 +63,7 @@ test "a passage that names nothing is refused" {
     problem: :not_found,
   }
 
-  expect marked("Ann", each("", " \n", "'", "´ ¨\u{301}’")) fails BadPassage {
+  expect marked("Ann", each("", " \n", "'", "__", "´ ¨\u{301}’")) fails BadPassage {
     index: 0,
     problem: :blank,
   }

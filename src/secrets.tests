@@ -22,7 +22,7 @@ test "a list with no entries is refused" {
 }
 
 test "a line with nothing to look for is refused by its number" {
-  line = each("'", "´ ¨", "\u{200b}", "keep:", "keep: '")
+  line = each("'", "´ ¨", "\u{200b}", "___", "keep:", "keep: '")
   expect read("Ann\n\n{line}\nLee") fails :nothing_to_look_for(3)
 }
 

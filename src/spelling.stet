@@ -13,11 +13,11 @@ fn is_mark(c: Char) -> Bool { unicode.category(c) is :nonspacing_mark }
 
 // This is for text that's been taken apart, which turns ´ and ¨ into a space and a mark.
 fn is_ignored(c: Char) -> Bool {
-  is_invisible(c) or is_mark(c) or c is '\'' | '‘' | '’' | '‚' | '‛' | 'ʼ' | '`' | '′'
+  is_invisible(c) or is_mark(c) or c is '_' | '\'' | '‘' | '’' | '‚' | '‛' | 'ʼ' | '`' | '′'
 }
 
-// Text as it's compared: without case, spacing, ligatures, accents or apostrophes, and with one
-// kind of dash and quote. Returns none if that leaves nothing.
+// Text as it's compared: without case, spacing, underscores, ligatures, accents or apostrophes, and
+// with one kind of dash and quote. Returns none if that leaves nothing.
 pub fn spelling(text: Str, keeps_dashes: Bool) -> List<Char>? {
   claim if result is some(letters) { not letters.is_empty() }
 
