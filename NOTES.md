@@ -1,10 +1,6 @@
 # Notes
 
 ## Open questions about the spec
-- What should a `--context` quote show for a withheld character? The ticket asks for the page's text
-  and makes no exception, but rule 2 keeps withheld characters out of the report. So each one is
-  shown as █, and still counts toward N. Leaving it out would join the text on its two sides, which
-  could make a secret look like a harmless word.
 - Should "_-500" find "_500"? Underscores are ignored as spaces are, so it's looked for as "-500",
   whose dash has to be there. But the owner also asks that no secret stop being removed, and while
   underscores counted, that dash was ignored as an inner one. It only matters for a passage or an
@@ -92,5 +88,6 @@
 - `--context N` ends each line of "Listed but kept" with a quote of its block, from N characters
   before the one that it names to N after. It changes nothing else. N is from 1 to 100, and needs
   `--list`.
-- In such a quote, a withheld character is one █ whatever its text, even if it's a space or the
-  character that the line names. A double quote or a █ on the page is shown as it is.
+- In such a quote, a withheld character is one █ that counts toward N, whatever its text, even if
+  it's a space or the character that the line names. A double quote or a █ on the page is shown as
+  it is.
