@@ -3,7 +3,7 @@ import server/scenarios { CommandResult, check_all_or_nothing, read_file, run_co
 import ./page {
   Blackout, Block, Character, Coordinate, Frame, Page, Passage, Points, Proposed, Rect, Span,
 }
-import ./samples { line, rect }
+import ./samples { Shift, helvetica, line, printed, printed_by_letter, rect }
 
 const command = "page.json --cleaned clean.json"
 
@@ -898,5 +898,58 @@ test "a name is found though it's typed on a form's underscores" with scenarios 
     """
   with_list("Bob Roy\nAnn\n", () => {
     expect released(original, report, list_command) == ["____", ".pdf", "_fee"]
+  })
+}
+
+test "an embossed name is withheld though its middle printing is last" with scenarios {
+  embossed: List<Shift> = [(-0.5, -0.5), (0.5, 0.5), (0, 0)]
+  outlined: List<Shift> = [(-0.5, -0.5), (0.5, 0.5), (0.5, -0.5), (-0.5, 0.5), (0, 0)]
+  jill = helvetica("Jill Ann Willis")
+  by_word =
+    printed(jill[..5], embossed) + printed(jill[5..9], embossed) + printed(jill[9..], embossed)
+  original = Page {
+    blocks: [
+      Block {
+        frame: Frame { x: 72, y: 100 },
+        characters: printed_by_letter(helvetica("Bill Smith"), embossed),
+      },
+      Block {
+        frame: Frame { x: 72, y: 120 },
+        characters: printed_by_letter(helvetica("Bill Smith"), outlined),
+      },
+      Block { frame: Frame { x: 72, y: 140 }, characters: by_word },
+      line("Dear Sir", Frame { x: 72, y: 160 }),
+    ],
+    blackouts: [
+      Blackout { box: rect(71, 99, 112, 131) },
+      Blackout { box: rect(71, 139, 132, 151) },
+    ],
+    withhold: [],
+  }
+
+  report = """
+    FAIL
+    Withheld characters: 125 (117 covered, 8 exposed)
+    Innocent characters obscured: 0
+    Proposed rectangles: 3 (0 flagged)
+    Listed but kept: 0
+
+    Withheld but exposed (removed from the cleaned page):
+      block 1, characters 28-30: 30% shows, within x 112 to 114.17, y 99.5 to 110.5
+      block 2, characters 46-50: 30% shows, within x 112 to 114.17, y 119.5 to 130.5
+
+    Covered but still present underneath (removed from the cleaned page):
+      block 1, characters 1-27
+      block 2, characters 1-45
+      block 3, characters 1-45
+
+    Proposed rectangles:
+      block 1, characters 1-30: box [-0.5, -0.5, 42.17, 10.5] in frame x 72, y 100, angle 0
+      block 2, characters 1-50: box [-0.5, -0.5, 42.17, 10.5] in frame x 72, y 120, angle 0
+      block 3, characters 1-45: box [-0.5, -0.5, 58.83, 10.5] in frame x 72, y 140, angle 0
+
+    """
+  with_list("Bill Smith\nJill Ann Willis\n", () => {
+    expect released(original, report, list_command) == ["", "", "", "Dear Sir"]
   })
 }

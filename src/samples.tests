@@ -30,3 +30,41 @@ pub fn masked_page(blocks: [Block], blackouts: [Blackout] = []) -> Masked {
     blackouts: copy blackouts,
   }
 }
+
+// Widths at height 10.
+table helvetica_width(c: Char) -> Points {
+  'i' or 'l'               => 2.22
+  ' ' or 't' or 'f'        => 2.78
+  'J' or 's'               => 5
+  'A' or 'B' or 'S'        => 6.67
+  'm'                      => 8.33
+  'W'                      => 9.44
+  else                     => 5.56
+}
+
+// A line of characters in Helvetica's widths.
+pub fn helvetica(text: Str) -> List<Character> {
+  var characters = List<Character>(), pen = Points(0)
+  for c in text.chars {
+    characters.push(Character { text: "{c}", box: rect(pen, 0, pen + helvetica_width(c), 10) })
+    pen += helvetica_width(c)
+  }
+
+  characters
+}
+
+// How far a printing is to the right of its own spot, and below it.
+pub type Shift = (Points, Points)
+
+// Prints all of these characters once for each shift.
+pub fn printed(characters: [Character], shifts: [Shift]) -> List<Character> {
+  shifts.flat_map(((x, y)) => characters.map((Character { text, box }) => Character {
+    text,
+    box: rect(box.left + x, box.top + y, box.right + x, box.bottom + y),
+  }))
+}
+
+// The same, but a letter at a time.
+pub fn printed_by_letter(characters: [Character], shifts: [Shift]) -> List<Character> {
+  characters.flat_map(character => printed([character], shifts))
+}
