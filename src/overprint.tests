@@ -1,0 +1,54 @@
+import random
+import ./page { Block, Character, Frame, Points }
+import ./passages { withheld_places }
+import ./samples { Shift, helvetica, printed }
+
+table Secret | text: Str {
+  bill       | "Bill Smith"
+  jill       | "Jill Ann Willis"
+  number     | "12045678"
+}
+
+// At 0.7, the outer printings of the two l's in "Bill" are copies of each other too.
+table Reach | points: Points {
+  near      | 0.3
+  half      | 0.5
+  far       | 0.7
+}
+
+type Side = Int where -1 <= it <= 1
+type Sides = List<(Side, Side)> where it.size <= 4
+data Embossing { reach: Reach, sides: Sides, is_by_word: Bool, seed: u32 }
+
+// Prints each letter or word in its own spot and to each side of that, in a random order.
+fn Embossing.of(self, characters: [Character]) -> List<Character> {
+  var shifts: List<Shift> = [(0, 0)], rng = random.new(@seed)
+  for (x, y) in @sides { shifts.push((@reach.points * x, @reach.points * y)) }
+
+  var output = List<Character>(), start = 0
+  for at, character in characters {
+    if @is_by_word and character.text != " " and at + 1 < characters.size { continue }
+
+    rng.shuffle(edit shifts)
+    output.append(printed(characters[start..=at], shifts))
+    start = at + 1
+  }
+
+  output
+}
+
+// Returns the text that's left.
+fn left_of(blocks: List<Block>, secret: Secret) -> Text {
+  page = Page { blocks, blackouts: [], withhold: [:text(secret.text)] }
+  withheld = withheld_places(page)
+  page.places().filter(place => not withheld.has(place)).map(place => page.text_at(place)).join("")
+}
+
+test "a secret is withheld, and no more, whatever the order of its printings" (
+  secret: Secret,
+  embossing: Embossing,
+  frame: Frame,
+) {
+  characters = embossing.of(helvetica("{secret.text}."))
+  expect left_of([Block { frame, characters }], secret) == ".".repeat(1 + embossing.sides.size)
+}
