@@ -42,9 +42,11 @@
   have to be covered like its letters. Underscores at its ends stay, as innocent text, unless they
   go as copies or a second layer.
 - A passage is also looked for with the copies left out, so "Bob" is found in bold text that's
-  printed as "BBoobb". A letter that's printed at least twice as often as those beside it is also
-  read as a double letter, since the "ff" in a bold "Jeff" may be a ligature with one box. That
-  misses a plain "Jeff" that runs straight into a bold word, if the passage has both.
+  printed as "BBoobb". The page is read without each copy of an earlier character, and again with
+  just the first of each stack, which is a letter with its copies and theirs.
+- A letter that's printed at least twice as often as those beside it is also read as a double
+  letter, since the "ff" in a bold "Jeff" may be a ligature with one box. That misses a plain "Jeff"
+  that runs straight into a bold word, if the passage has both.
 - Any reading of overprinted text may match, so "1000" takes a bold "100", which is listed as
   "110000". And "Jeff" takes the next letter of "Jeff from", if its "ff" shares one box.
 - A character is withheld for lying within the withheld boxes even if it's a space.

@@ -221,7 +221,8 @@ The proofs take these as given, and they're only tested:
   and with separate geometry at random angles. It's only proved that none is taken if every named
   character and copy is over twice as high.
 - Picking the repeats to leave out, when text that's printed twice is searched again without them.
-  That's tried on random words with ligatures, printed up to three times.
+  That's tried on random words with ligatures, printed up to three times, and on embossed names with
+  their printings in any order.
 
 Also only tested:
 - Reading a list, and which of its occurrences are long enough, whole or spared. Those choices, the

@@ -1,5 +1,6 @@
 // A page may print a character twice in one spot, for a bold look or as a scan's text layer. If
 // only one of the two were withheld, the other would be released, and quoted as innocent.
+import graph { UnionFind }
 import ./nearby { Entry, Index }
 import ./page { Page, Place }
 import ./region { Region }
@@ -135,30 +136,42 @@ pub fn with_copies(page: Page, index: Index, named: Set<Place>) -> Set<Place> {
   withheld
 }
 
-// The characters that are copies of earlier ones, each with one that it's a copy of.
-pub fn repeats(page: Page) -> Map<Place, Place> {
-  var found = Map<Place, Place>()
+pub data Repeats {
+  // The characters that are copies of earlier ones, each with one that it's a copy of.
+  copy_of: Map<Place, Place>,
+  // A stack is a character with its copies, their copies, and so on. This gives the first of its
+  // stack for each of the others.
+  first_of: Map<Place, Place>,
+}
+
+pub fn repeats(page: Page) -> Repeats {
+  var copy_of = Map<Place, Place>(), first_of = Map<Place, Place>()
   for _, places in page.places().group_by(place => page.text_at(place)) {
     // Going down the page, each printing is only compared with those that are level with it.
-    var printings = places.map(place => Printing(page, place))
-    printings.sort_by_int(printing => printing.shape.bounds.top)
-    for at, upper in printings {
-      for lower in printings[at + 1..] {
-        if lower.shape.bounds.top > upper.shape.bounds.bottom { break }
-        if not upper.shape.is_near(lower.shape) { continue }
+    var shapes = List.filled_by(places.size, at => (at, Printing(page, places[at]).shape))
+    shapes.sort_by_int(((_, shape)) => shape.bounds.top)
 
-        (earlier, later) = if upper.place.is_before(lower.place) {
-          (upper.place, lower.place)
-        } else {
-          (lower.place, upper.place)
-        }
+    var stacks = UnionFind()
+    for rank, (one, upper) in shapes {
+      for (other, lower) in shapes[rank + 1..] {
+        if lower.bounds.top > upper.bounds.bottom { break }
+        if not upper.is_near(lower) { continue }
 
-        if not found.has(later) and common_spot(upper.shape, lower.shape) is not none {
-          found[later] = earlier
+        (earlier, later) = (places[min(one, other)], places[max(one, other)])
+        if stacks.find(one) == stacks.find(other) and copy_of.has(later) { continue }
+
+        if common_spot(upper, lower) is not none {
+          _ = stacks.union(one, other)
+          if not copy_of.has(later) { copy_of[later] = earlier }
         }
       }
     }
+
+    for at, place in places {
+      first = stacks.find(at)
+      if first != at { first_of[place] = places[first] }
+    }
   }
 
-  found
+  Repeats { copy_of, first_of }
 }

@@ -94,6 +94,15 @@ test "the copies are those of a model in whole numbers" (digits: Digits) {
   expect blocks_withheld(digits.map(digit => digit.block())) == expected.sorted()
 }
 
+test "a stack has just the characters that are withheld along with its first" (digits: Digits) {
+  page = Page { blocks: digits.map(digit => digit.block()), blackouts: [], withhold: [] }
+  first_of = repeats(page).first_of
+  for place in page.places() {
+    stack = with_copies(page, index_of(page), Set.of([place]))
+    expect page.places().first_where(other => stack.has(other)) == (first_of.get(place) else place)
+  }
+}
+
 test "the repeats are the characters with an earlier copy" (digits: Digits, rows: [Step; 12]) {
   // Spreading them down the page makes the search stop early.
   blocks = List.filled_by(digits.size, at => Block {
@@ -110,6 +119,6 @@ test "the repeats are the characters with an earlier copy" (digits: Digits, rows
       }
     }
 
-    expect found.has(Place { block, index: 0 }) == has_copy
+    expect found.copy_of.has(Place { block, index: 0 }) == has_copy
   }
 }

@@ -1,6 +1,6 @@
 // Bold text that's printed a letter at a time reads as "BBoobb". This works out which characters to
 // leave out, to read it as a person does.
-import ./copies { repeats }
+import ./copies { Repeats, repeats }
 import ./page { Page, Place }
 import ./spelling { is_gap }
 
@@ -36,11 +36,9 @@ fn is_double_letter(stacks: [Stack], at: Int) -> Bool {
   neighbors.max() is some(times) and stacks[at].times >= 2 * times
 }
 
-// Each set is what to leave out for one more reading of the page. The first has all the repeats,
-// and a second spares the double letters. Both are needed, since one letter that's printed twice
-// looks just like a double letter.
-pub fn omissions(page: Page) -> List<Set<Place>> {
-  repeated = repeats(page)
+// The first set has all the repeats, and the second spares the double letters. Both are needed,
+// since one letter that's printed twice looks just like a double letter.
+fn ways_to_omit(page: Page, repeated: Map<Place, Place>) -> List<Set<Place>> {
   if repeated.is_empty() { return [] }
 
   stacks = stacks_of(page, repeated)
@@ -50,6 +48,20 @@ pub fn omissions(page: Page) -> List<Set<Place>> {
   }
 
   all_repeats = Set.of(repeated.keys())
-  if second_letters.is_empty() { return [all_repeats] }
   [all_repeats, all_repeats.difference(second_letters)]
+}
+
+// Each set is what to leave out for one more reading of the page.
+pub fn omissions(page: Page) -> List<Set<Place>> {
+  // Whole stacks don't depend on the order of their printings. But a later printing may join two
+  // narrow letters into one stack, so each guess finds names that the other misses.
+  Repeats { copy_of, first_of } = repeats(page)
+  var found = List<Set<Place>>()
+  for repeated in [copy_of, first_of] {
+    for omitted in ways_to_omit(page, repeated) {
+      if not omitted.is_empty() { found.push_unique(omitted) }
+    }
+  }
+
+  found
 }

@@ -1,7 +1,7 @@
 import random
 import ./page { Block, Character, Frame, Points }
 import ./passages { withheld_places }
-import ./samples { Shift, helvetica, printed }
+import ./samples { Shift, helvetica, printed, printed_by_letter }
 
 table Secret | text: Str {
   bill       | "Bill Smith"
@@ -38,8 +38,8 @@ fn Embossing.of(self, characters: [Character]) -> List<Character> {
 }
 
 // Returns the text that's left.
-fn left_of(blocks: List<Block>, secret: Secret) -> Text {
-  page = Page { blocks, blackouts: [], withhold: [:text(secret.text)] }
+fn left_of(blocks: List<Block>, secret: Text) -> Text {
+  page = Page { blocks, blackouts: [], withhold: [:text(secret)] }
   withheld = withheld_places(page)
   page.places().filter(place => not withheld.has(place)).map(place => page.text_at(place)).join("")
 }
@@ -50,5 +50,10 @@ test "a secret is withheld, and no more, whatever the order of its printings" (
   frame: Frame,
 ) {
   characters = embossing.of(helvetica("{secret.text}."))
-  expect left_of([Block { frame, characters }], secret) == ".".repeat(1 + embossing.sides.size)
+  expect left_of([Block { frame, characters }], secret.text) == ".".repeat(1 + embossing.sides.size)
+}
+
+test "a secret is found though later printings join two of its letters into one stack" {
+  characters = printed_by_letter(helvetica("Bob ll"), [(0, 0), (0.7, 0), (-0.7, 0)])
+  expect left_of([Block { characters }], "Bob ll") == ""
 }

@@ -33,13 +33,13 @@ pub fn masked_page(blocks: [Block], blackouts: [Blackout] = []) -> Masked {
 
 // Widths at height 10.
 table helvetica_width(c: Char) -> Points {
-  'i' or 'l'               => 2.22
-  ' ' or 't' or 'f'        => 2.78
-  'J' or 's'               => 5
-  'A' or 'B' or 'S'        => 6.67
-  'm'                      => 8.33
-  'W'                      => 9.44
-  else                     => 5.56
+  'i' or 'l'        => 2.22
+  ' ' or 't' or 'f' => 2.78
+  'J' or 's'        => 5
+  'A' or 'B' or 'S' => 6.67
+  'm'               => 8.33
+  'W'               => 9.44
+  else              => 5.56
 }
 
 // A line of characters in Helvetica's widths.
