@@ -953,3 +953,38 @@ test "an embossed name is withheld though its middle printing is last" with scen
     expect released(original, report, list_command) == ["", "", "", "Dear Sir"]
   })
 }
+
+test "a bold secret is withheld though another layer is listed before it" with scenarios {
+  bold: List<Shift> = [(0, 0), (0.3, 0)]
+  (upper, lower) = (Frame { x: 72, y: 100 }, Frame { x: 72, y: 120 })
+  original = unmarked([
+    line("Bob R0y", upper),
+    Block { frame: upper, characters: printed_by_letter(line("Bob Roy").characters, bold) },
+    line("00000000", lower),
+    Block { frame: lower, characters: printed_by_letter(line("12045678").characters, bold) },
+  ])
+
+  report = """
+    FAIL
+    Withheld characters: 45 (0 covered, 45 exposed)
+    Innocent characters obscured: 0
+    Proposed rectangles: 4 (0 flagged)
+    Listed but kept: 0
+
+    Withheld but exposed (removed from the cleaned page):
+      block 1, characters 1-7: all shows, with no blackout
+      block 2, characters 1-14: all shows, with no blackout
+      block 3, characters 1-8: all shows, with no blackout
+      block 4, characters 1-16: all shows, with no blackout
+
+    Proposed rectangles:
+      block 1, characters 1-7: box [0, 0, 42, 10] in frame x 72, y 100, angle 0
+      block 2, characters 1-14: box [0, 0, 42.3, 10] in frame x 72, y 100, angle 0
+      block 3, characters 1-8: box [0, 0, 48, 10] in frame x 72, y 120, angle 0
+      block 4, characters 1-16: box [0, 0, 48.3, 10] in frame x 72, y 120, angle 0
+
+    """
+  with_list("Bob Roy\n12045678\n", () => {
+    expect released(original, report, list_command) == ["", "", "", ""]
+  })
+}
