@@ -57,3 +57,38 @@ test "a secret is found though later printings join two of its letters into one 
   characters = printed_by_letter(helvetica("Bob ll"), [(0, 0), (0.7, 0), (-0.7, 0)])
   expect left_of([Block { characters }], "Bob ll") == ""
 }
+
+// For each letter, whether another layer reads it as a 0.
+type Misreading = [Bool; 15]
+type Misreadings = List<Misreading> where it.size <= 2
+type Grouping = by_layer | by_character | one_block
+
+fn misread(characters: [Character], misreading: Misreading) -> List<Character> {
+  List.filled_by(characters.size, at => {
+    if misreading[at] { Character { ..characters[at], text: "0" } } else { characters[at] }
+  })
+}
+
+test "a bold secret is withheld whatever other layers are listed before and after it" (
+  secret: Secret,
+  embossing: Embossing,
+  before: Misreadings,
+  after: Misreadings,
+  grouping: Grouping,
+) {
+  plain = helvetica(secret.text)
+
+  // Text that's printed a word at a time is told from the other layers by its block.
+  bold = Embossing { ..embossing, is_by_word: embossing.is_by_word and grouping is :by_layer }
+  layers = before.map(wrong => misread(plain, wrong))
+    + [bold.of(plain)]
+    + after.map(wrong => misread(plain, wrong))
+  blocks: List<Block> = match grouping {
+    :by_layer => layers.map(characters => Block { characters })
+    :by_character =>
+      layers.flat_map(layer => layer.map(character => Block { characters: [character] }))
+    :one_block => [Block { characters: layers.flat_map(layer => layer) }]
+  }
+
+  expect left_of(blocks, secret.text) == ""
+}
