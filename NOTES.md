@@ -43,7 +43,9 @@
   go as copies or a second layer.
 - A passage is also looked for with the copies left out, so "Bob" is found in bold text that's
   printed as "BBoobb". The page is read without each copy of an earlier character, and again with
-  just the first of each stack, which is a letter with its copies and theirs.
+  just the first of each stack, which is a letter with its copies and theirs. Since a stack may
+  include another layer's letter, it's also read with a stack's first printing in each block, and
+  with the first of each run of them that's listed together.
 - A letter that's printed at least twice as often as those beside it is also read as a double
   letter, since the "ff" in a bold "Jeff" may be a ligature with one box. That misses a plain "Jeff"
   that runs straight into a bold word, if the passage has both.

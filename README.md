@@ -222,7 +222,7 @@ The proofs take these as given, and they're only tested:
   character and copy is over twice as high.
 - Picking the repeats to leave out, when text that's printed twice is searched again without them.
   That's tried on random words with ligatures, printed up to three times, and on embossed names with
-  their printings in any order.
+  their printings in any order, between layers that misread them.
 
 Also only tested:
 - Reading a list, and which of its occurrences are long enough, whole or spared. Those choices, the

@@ -51,13 +51,30 @@ fn ways_to_omit(page: Page, repeated: Map<Place, Place>) -> List<Set<Place>> {
   [all_repeats, all_repeats.difference(second_letters)]
 }
 
+// Another layer's letters are in the same stacks as bold text's, and may be listed first. So these
+// are just the repeats that follow an earlier printing closely: the first map has those that are
+// in its block, and the second those that are listed right after it.
+fn close_repeats(page: Page, first_of: Map<Place, Place>) -> List<Map<Place, Place>> {
+  var latest = Map<Place, Place>(), in_block = Map<Place, Place>(), in_a_row = Map<Place, Place>()
+  places = page.places()
+  for at, place in places {
+    first = first_of.get(place) else continue
+    previous = latest.get(first) else first
+    if previous.block == place.block { in_block[place] = previous }
+    if previous == places[at - 1] { in_a_row[place] = previous }
+    latest[first] = place
+  }
+
+  [in_block, in_a_row]
+}
+
 // Each set is what to leave out for one more reading of the page.
 pub fn omissions(page: Page) -> List<Set<Place>> {
   // Whole stacks don't depend on the order of their printings. But a later printing may join two
   // narrow letters into one stack, so each guess finds names that the other misses.
   Repeats { copy_of, first_of } = repeats(page)
   var found = List<Set<Place>>()
-  for repeated in [copy_of, first_of] {
+  for repeated in [copy_of, first_of] + close_repeats(page, first_of) {
     for omitted in ways_to_omit(page, repeated) {
       if not omitted.is_empty() { found.push_unique(omitted) }
     }
