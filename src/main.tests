@@ -988,3 +988,86 @@ test "a bold secret is withheld though another layer is listed before it" with s
     expect released(original, report, list_command) == ["", "", "", ""]
   })
 }
+
+test "a number is withheld though its two layers take turns by word" with scenarios {
+  var blocks = List<Block>()
+  for at, word in ["Card", "4412", "5678", "9012", "paid"] {
+    frame = Frame { x: Points(72 + 30 * at), y: 100 }
+    blocks.extend([line(word, frame), row(frame, 10, [(word, 0, 24)])])
+  }
+
+  report = """
+    FAIL
+    Withheld characters: 15 (0 covered, 15 exposed)
+    Innocent characters obscured: 0
+    Proposed rectangles: 6 (0 flagged)
+    Listed but kept: 0
+
+    Withheld but exposed (removed from the cleaned page):
+      block 3, characters 1-4: all shows, with no blackout
+      block 4, character 1: all shows, with no blackout
+      block 5, characters 1-4: all shows, with no blackout
+      block 6, character 1: all shows, with no blackout
+      block 7, characters 1-4: all shows, with no blackout
+      block 8, character 1: all shows, with no blackout
+
+    Proposed rectangles:
+      block 3, characters 1-4: box [0, 0, 24, 10] in frame x 102, y 100, angle 0
+      block 4, character 1: box [0, 0, 24, 10] in frame x 102, y 100, angle 0
+      block 5, characters 1-4: box [0, 0, 24, 10] in frame x 132, y 100, angle 0
+      block 6, character 1: box [0, 0, 24, 10] in frame x 132, y 100, angle 0
+      block 7, characters 1-4: box [0, 0, 24, 10] in frame x 162, y 100, angle 0
+      block 8, character 1: box [0, 0, 24, 10] in frame x 162, y 100, angle 0
+
+    """
+  with_list("4412 5678 9012\n", () => {
+    expect released(unmarked(blocks), report, list_command).join("") == "CardCardpaidpaid"
+  })
+}
+
+test "passages are withheld though two layers take turns by letter or by line" with scenarios {
+  by_letter =
+    line("Bob Roy").characters.flat_map(c => [c, Character { ..c, text: c.text.upper_ascii() }])
+  var blocks: List<Block> = [Block { frame: Frame { x: 72, y: 60 }, characters: by_letter }]
+  for at, (scanned, text) in [
+    ("Flat 2", "Flat 2"),
+    ("4 Hlgh Road", "4 High Road"),
+    ("Leeds", "Leeds"),
+  ] {
+    frame = Frame { x: 72, y: Points(100 + 12 * at) }
+    blocks.extend([row(frame, 10, [(scanned, 0, Points(6 * text.size))]), line(text, frame)])
+  }
+
+  original = Page {
+    blocks: blocks + [line("Dear Sir", Frame { x: 72, y: 160 })],
+    blackouts: [Blackout { box: rect(71, 59, 115, 71) }, Blackout { box: rect(71, 99, 139, 135) }],
+    withhold: [:text("Bob Roy"), :text("Flat 2 4 High Road Leeds")],
+  }
+
+  report = """
+    PASS
+    Withheld characters: 39 (39 covered, 0 exposed)
+    Innocent characters obscured: 0
+    Proposed rectangles: 7 (0 flagged)
+
+    Covered but still present underneath (removed from the cleaned page):
+      block 1, characters 1-14
+      block 2, character 1
+      block 3, characters 1-6
+      block 4, character 1
+      block 5, characters 1-11
+      block 6, character 1
+      block 7, characters 1-5
+
+    Proposed rectangles:
+      block 1, characters 1-14: box [0, 0, 42, 10] in frame x 72, y 60, angle 0
+      block 2, character 1: box [0, 0, 36, 10] in frame x 72, y 100, angle 0
+      block 3, characters 1-6: box [0, 0, 36, 10] in frame x 72, y 100, angle 0
+      block 4, character 1: box [0, 0, 66, 10] in frame x 72, y 112, angle 0
+      block 5, characters 1-11: box [0, 0, 66, 10] in frame x 72, y 112, angle 0
+      block 6, character 1: box [0, 0, 30, 10] in frame x 72, y 124, angle 0
+      block 7, characters 1-5: box [0, 0, 30, 10] in frame x 72, y 124, angle 0
+
+    """
+  with_page("", () => { expect released(original, report).join("") == "Dear Sir" })
+}
