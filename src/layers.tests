@@ -1,6 +1,9 @@
 import ./copies { index_of }
 import ./page { Angle, Block, Character, Frame, Points, Rect }
+import ./passages { withheld_places }
 import ./samples { rect }
+import ./search { search }
+import ./secrets
 
 fn block_of(frame: Frame, boxes: [Rect]) -> Block {
   Block { frame, characters: boxes.map(box => Character { text: "x", box }) }
@@ -37,4 +40,117 @@ test "a large character goes once more than half of it is under small ones" (cou
 
   frame = Frame { angle: 30 }
   expect is_beneath(block_of(frame, [rect(0, 0, 10, 10)]), block_of(frame, squares)) == (count > 50)
+}
+
+// The rest is about layers that are listed in turn. Each secret is what isn't in lower case.
+table Sample | secret: Str      | text: Str {
+  name       | "Bob Roy"        | "paid to BOB \nROY on a day"
+  short      | "Ann"            | "for ANN or annual \nfees"
+  number     | "4412 5678 9012" | "card 4412 5678 \n9012 is due"
+}
+
+type Unit = letter | word | line
+type Slip = faithful | misread | dropped | specked
+
+// `slips` says what becomes of each word. A speck is a mark that's read in the space after it.
+data Scan { unit: Unit, has_spaces: Bool, is_lower_case: Bool, slips: [Slip; 7] }
+
+// A character, and which letter, word and line of the text it begins in.
+data Glyph { character: Character, units: [Int; 3], is_secret: Bool }
+
+fn Scan.of(self, text: Str, shift: Points) -> List<Glyph> {
+  var glyphs = List<Glyph>(), word = 0, row = 0, column = 0
+  for at, c in text.char_list() {
+    if c == '\n' {
+      row += 1
+      column = 0
+      continue
+    }
+
+    (left, top) = (Points(6 * column) + shift, Points(12 * row) + shift)
+    units = [Int(at), word, row]
+    slip = @slips[word]
+    seen: Char? = match (c, slip) {
+      (' ', :specked) => '*'
+      (' ', _) => if @has_spaces or @unit is :line { ' ' } else { none }
+      (_, :dropped) => none
+      (_, :misread) => if column % 2 == 0 { '?' } else { c }
+      else => if @is_lower_case { c.lower_ascii() } else { c }
+    }
+
+    column += 1
+    if c == ' ' { word += 1 }
+
+    read = seen else continue
+    letters = [text[..=at].trim_end().bytes.last(), text[at..].trim_start().bytes.first()]
+    is_secret = letters.all(letter => letter is not some('a'..='z'))
+    if edit glyphs.last() is some(last)
+        and last.units[Int(@unit)] == units[Int(@unit)]
+        and (c != ' ' or @unit is :line) {
+      last.character.text.push_char(read)
+      last.character.box = rect(last.character.box.left, top, left + 6, top + 10)
+    } else {
+      character = Character { text: "{read}", box: rect(left, top, left + 6, top + 10) }
+      glyphs.push(Glyph { character, units, is_secret })
+    }
+  }
+
+  glyphs
+}
+
+// A layer's number, and a position in that layer.
+type Id = (Int, Int)
+
+// Lists the layers' characters in these groups, and returns those that the entry withholds.
+fn withheld_from(layers: [List<Glyph>], groups: [List<Id>], frame: Frame, entry: Str) -> Set<Id> {
+  blocks = groups.map(ids => Block {
+    frame,
+    characters: ids.map(((layer, at)) => layers[layer][at].character),
+  })
+
+  page = Page { blocks, blackouts: [], withhold: [] }
+  withheld = withheld_places(page, search(page, secrets.read(entry)).taken)
+  Set.of(withheld.map(place => groups[place.block][place.index]))
+}
+
+type Grouping = by_turn | by_character | one_block
+type Tenths = Int where -5 <= it <= 5
+
+test "a secret that either layer spells is withheld, however they take turns" (
+  sample: Sample,
+  right: Scan,
+  other: Scan,
+  is_right_first: Bool,
+  turn: Unit,
+  grouping: Grouping,
+  shift: Tenths,
+  frame: Frame,
+) {
+  var layers: List<List<Glyph>> = [
+    Scan { ..right, slips: [:faithful; 7] }.of(sample.text, 0),
+    other.of(sample.text, Points.units(1000 * shift)),
+  ]
+
+  if not is_right_first { layers.reverse() }
+
+  whole =
+    List.filled_by(2, layer => List.filled_by(layers[layer].size, at => (Int(layer), Int(at))))
+  unit = max(Int(turn), max(Int(right.unit), Int(other.unit)))
+  by_turn =
+    whole.flat_map(ids => ids).group_by(((layer, at)) => (layers[layer][at].units[unit], layer))
+  turns = by_turn.keys().sorted().map(key => by_turn[key])
+  groups: List<List<Id>> = match grouping {
+    :by_turn => turns
+    :by_character => turns.flat_map(ids => ids.map(id => List.filled(1, id)))
+    :one_block => [turns.flat_map(ids => ids)]
+  }
+
+  expected = withheld_from(layers, whole, frame, sample.secret)
+  withheld = withheld_from(layers, groups, frame, sample.secret)
+  expect not expected.is_empty() and withheld.has_all(expected)
+
+  // A line in one box may take the whole line along.
+  if right.unit is not :line and other.unit is not :line {
+    expect withheld.all(((layer, at)) => layers[layer][at].is_secret)
+  }
 }
