@@ -83,8 +83,9 @@
 - A word doesn't run on past a letter's copy. So bold "Also" that's listed as "AAllssoo" has a whole
   "Al" in it, which that entry withholds.
 - In overprinted text, each reading has its own occurrences and words. One that's whole in any
-  reading is withheld, and a phrase spares what's between its first and last letters in any reading.
-  A bold word may be pointed out twice, at a letter and at its copy.
+  reading is withheld, and a phrase spares what's between its first and last letters in any reading,
+  if each of its letters is part of a phrase or a copy of one that is. A bold word may be pointed
+  out more than once, at a letter and at its copies.
 - An entry of six or more letters and digits is only ever kept as "spared", even inside a word.
 - Occurrences that begin in one character and are kept for different reasons get a line each.
 - With `--list`, an option that's given twice is refused, so that a second list can't replace the

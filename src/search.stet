@@ -1,8 +1,9 @@
 // Looks for a list's entries on a page, and decides which occurrences to withhold.
 import unicode
+import ./copies { index_of, with_copies }
 import ./page { Page, Place }
 import ./passages { readings_of }
-import ./reading { Occurrence, Query, Reading }
+import ./reading { Cluster, Occurrence, Query, Reading }
 import ./secrets { Item, Secrets }
 import ./spared { Spared }
 import ./words { Extent, Words }
@@ -86,9 +87,16 @@ fn is_long(query: Query) -> Bool {
   query.letters.count(c => unicode.is_letter(c) or unicode.is_digit(c)) >= long_entry
 }
 
-fn reason_to_keep(extent: Extent, must_be_whole: Bool, spared: Spared) -> Reason? {
+fn reason_to_keep(
+  extent: Extent,
+  clusters: [Cluster],
+  must_be_whole: Bool,
+  spared: Spared,
+) -> Reason? {
   if must_be_whole and not extent.is_whole { return :inside_a_word }
-  :spared_by(try spared.line_for(extent))
+
+  line = try spared.line_for(extent)
+  if spared.has_letters_of(clusters) { :spared_by(line) } else { none }
 }
 
 fn words_of(page: Page, reading: Reading) -> Words {
@@ -96,14 +104,23 @@ fn words_of(page: Page, reading: Reading) -> Words {
 }
 
 // A phrase that's found in one reading spares its entries in all of them.
-fn spared_in(readings: [Reading], words: [Words], phrases: [Item]) -> Spared {
+fn spared_in(page: Page, readings: [Reading], words: [Words], phrases: [Item]) -> Spared {
   var spared = Spared()
+  var marks = readings.map(reading => List.filled(reading.clusters.size, false))
   for Item { line, query } in phrases {
     for at, reading in readings {
-      spared.add(line, reading.occurrences(query).map(one => words[at].extent(query, one.start)))
+      occurrences = reading.occurrences(query)
+      extents = occurrences.map(one => words[at].extent(query, one.start))
+      spared.add(line, extents)
+      for index, one in occurrences {
+        if extents[index].is_whole { mark(edit marks[at], one) }
+      }
     }
   }
 
+  var parts = Set<Place>()
+  for at, reading in readings { parts.add_all(marked_places(reading, marks[at])) }
+  if not parts.is_empty() { spared.add_parts(with_copies(page, index_of(page), parts)) }
   spared
 }
 
@@ -145,7 +162,9 @@ fn sift(
       is_marked(marks, done) or any skipped in left { skipped.is_for(reading, done, entry.line) }
     }
 
-    if reason_to_keep(words.extent(entry.query, one.start), must_be_whole, spared) is some(reason) {
+    extent = words.extent(entry.query, one.start)
+    clusters = reading.clusters[one.first..one.end]
+    if reason_to_keep(extent, clusters, must_be_whole, spared) is some(reason) {
       kept = Kept { place: reading.clusters[one.first].places[0], line: entry.line, reason }
       skipped = Skipped { kept, places: reading.places_of(one) }
       left.push(skipped)
@@ -214,7 +233,7 @@ pub fn search(page: Page, secrets: Secrets) -> Search {
 
   readings = readings_of(page)
   words = readings.map(reading => words_of(page, reading))
-  spared = spared_in(readings, words, secrets.phrases)
+  spared = spared_in(page, readings, words, secrets.phrases)
   var found = Search { absent: secrets.entries.map(entry => entry.line) }
   for at, reading in readings {
     invariant every done in readings[..at] { found.misses_nothing(done, secrets.entries) }

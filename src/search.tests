@@ -126,6 +126,16 @@ test "a phrase spares its entry in every reading of overprinted text" {
     == (["Lee Office"], Listing { kept: [kept_at(0, 0, 1, :spared_by(2))], absent: [] })
 }
 
+test "a phrase spares a copy of one of its words" {
+  name = line("Lee", Frame { x: 24 })
+  blocks: List<Block> = [line("Old"), name, name, line("Street", Frame { x: 48 })]
+  expect outcome(blocks, "Lee\nkeep: Old Lee Street").0 == ["Old", "Lee", "Lee", "Street"]
+}
+
+test "a phrase spares an entry that takes a ´ after it" {
+  expect left_of("Mr Jose´", "José\nkeep: Mr Jose") == "Mr Jose´"
+}
+
 // The rest compares the search with a model of the rules, on plain ASCII that's never overprinted.
 // In `plain`, ^ is an accent and # is a letter that has no case.
 table Glyph  | text: Str  | plain: Str {
