@@ -49,6 +49,9 @@
 - A letter that's printed at least twice as often as those beside it is also read as a double
   letter, since the "ff" in a bold "Jeff" may be a ligature with one box. That misses a plain "Jeff"
   that runs straight into a bold word, if the passage has both.
+- A layer has just one printing from each stack, and is also read with its double letters. Spaces,
+  underscores, accents and apostrophes never make a layer. One is read with a layer if it comes
+  right after a character of that layer, in its block or on the page.
 - Any reading of overprinted text may match, so "1000" takes a bold "100", which is listed as
   "110000". And "Jeff" takes the next letter of "Jeff from", if its "ff" shares one box.
 - A character is withheld for lying within the withheld boxes even if it's a space.

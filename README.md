@@ -170,11 +170,24 @@ the text beneath. Its copies go too, but it brings in nothing else.
 - It takes innocent text that's mostly in the same spot, such as letters of a stamp, or the text
   under a withheld watermark that's no more than twice as high. A word in one box goes whole.
 
+**Layers that take turns** in the listing, by line, word or letter, are each searched by themselves.
+Two characters share a spot if one's center is inside the other's box, and neither is over twice as
+high. One layer has the first character that's listed at each spot, and the other has the last. A
+character that has its spot to itself could belong to either, so each layer is searched both with
+and without all such characters.
+- It misses layers that are shifted by half a character or more, or where one is over twice as high
+  as the other. It misses the middle one of three.
+- It misses a secret if the layers change order in the middle of it and both orders have a
+  misreading, or if each layer has a character there that the other lacks.
+- It joins overprinted words across plain text, so "Bob Roy" is taken from "**Bob** paid **Roy**"
+  if the bold is printed twice.
+
 ## What's proved, and what's only tested
 
-Here, an **occurrence** is a match in the characters as they're listed, with or without the copies.
-That isn't always what a person would read. If other text is listed in the middle of a secret, such
-as another column or a scan's second layer, the secret isn't found, and no proof protects it.
+Here, an **occurrence** is a match in the characters as they're listed, or in what's left once
+copies or another layer are left out. That isn't always what a person would read. If other text is
+listed in the middle of a secret, such as another column or a layer that wasn't recognized, the
+secret isn't found, and no proof protects it.
 **Innocent text** is any character that isn't withheld and isn't white space.
 
 Proved, for any run that finishes:
@@ -223,6 +236,8 @@ The proofs take these as given, and they're only tested:
 - Picking the repeats to leave out, when text that's printed twice is searched again without them.
   That's tried on random words with ligatures, printed up to three times, and on embossed names with
   their printings in any order, between layers that misread them.
+- Picking the characters of each layer. Random pairs of layers that take turns are checked to lose
+  all that they lose when they're listed whole.
 
 Also only tested:
 - Reading a list, and which of its occurrences are long enough, whole or spared. Those choices, the

@@ -1,7 +1,8 @@
+import arrays
 import ./copies { index_of }
-import ./page { Angle, Block, Character, Frame, Points, Rect }
+import ./page { Angle, Block, Character, Coordinate, Frame, Points, Rect }
 import ./passages { withheld_places }
-import ./samples { rect }
+import ./samples { line, rect }
 import ./search { search }
 import ./secrets
 
@@ -45,7 +46,7 @@ test "a large character goes once more than half of it is under small ones" (cou
 // The rest is about layers that are listed in turn. Each secret is what isn't in lower case.
 table Sample | secret: Str      | text: Str {
   name       | "Bob Roy"        | "paid to BOB \nROY on a day"
-  short      | "Ann"            | "for ANN or annual \nfees"
+  short      | "Ann"            | "for ANN or for \nfees"
   number     | "4412 5678 9012" | "card 4412 5678 \n9012 is due"
 }
 
@@ -126,9 +127,13 @@ test "a secret that either layer spells is withheld, however they take turns" (
   shift: Tenths,
   frame: Frame,
 ) {
+  // README.md's limit: a secret is missed if each layer has something there that the other lacks.
+  unevenness = other.slips.first_where(slip => slip is :dropped | :specked) else :faithful
+  slips =
+    arrays.map(other.slips, slip => if slip is :dropped | :specked { unevenness } else { slip })
   var layers: List<List<Glyph>> = [
     Scan { ..right, slips: [:faithful; 7] }.of(sample.text, 0),
-    other.of(sample.text, Points.units(1000 * shift)),
+    Scan { ..other, slips }.of(sample.text, Points.units(1000 * shift)),
   ]
 
   if not is_right_first { layers.reverse() }
@@ -147,10 +152,78 @@ test "a secret that either layer spells is withheld, however they take turns" (
 
   expected = withheld_from(layers, whole, frame, sample.secret)
   withheld = withheld_from(layers, groups, frame, sample.secret)
-  expect not expected.is_empty() and withheld.has_all(expected)
+  expect not expected.is_empty()
 
   // A line in one box may take the whole line along.
-  if right.unit is not :line and other.unit is not :line {
-    expect withheld.all(((layer, at)) => layers[layer][at].is_secret)
+  has_line_boxes = right.unit is :line or other.unit is :line
+
+  // A space is withheld if it's listed inside the secret. One that follows a dropped word, or a
+  // word that's left out as a copy, may be listed far from where it's printed. It takes any speck
+  // along.
+  are_spaces_in_order = if right.unit == other.unit {
+    unevenness is :faithful and right.has_spaces == other.has_spaces
+  } else {
+    unevenness is not :dropped
   }
+
+  for id in whole.flat_map(ids => ids) {
+    Glyph { character, is_secret, .. } = layers[id.0][id.1]
+    if character.text is " " | "*" and not are_spaces_in_order { continue }
+
+    if expected.has(id) { expect withheld.has(id) }
+    if not is_secret and not has_line_boxes { expect not withheld.has(id) }
+  }
+}
+
+// Whether the passage is found.
+fn finds(passage: Text, blocks: List<Block>) -> Bool {
+  _ = withheld_places(Page { blocks, blackouts: [], withhold: [:text(passage)] }) catch _ {
+    return false
+  }
+
+  true
+}
+
+// One character in a box that's 18 wide.
+fn word_at(text: Text, x: Coordinate, y: Coordinate = 0, height: Coordinate = 10) -> Block {
+  Block { frame: Frame { x, y }, characters: [Character { text, box: rect(0, 0, 18, height) }] }
+}
+
+// Whether a misread word with this box is left out of the layer that's listed around it.
+fn is_other_layer(x: Coordinate, y: Coordinate, height: Coordinate) -> Bool {
+  finds("Bob Roy", [word_at("Bob", 0), word_at("8ob", x, y, height), word_at("Roy", 40)])
+}
+
+test is_other_layer {
+  8.9999, 4.9999, 10 => true
+  9, 0, 10           => false
+  0, 5, 10           => false
+  0, -5, 20          => true
+  0, -5, 20.0001     => false
+  0, 0, 5            => true
+  0, 0, 4.9999       => false
+}
+
+test "a watermark doesn't hide the layers that it's over" {
+  watermark = Block { characters: [Character { text: "X", box: rect(-5, -20, 70, 30) }] }
+  layers: List<Block> = [
+    word_at("8ob", 0),
+    word_at("Bob", 0),
+    word_at("R0y", 24),
+    word_at("Roy", 24),
+  ]
+  expect finds("Bob Roy", each(layers + [watermark], [watermark] + layers))
+}
+
+test "a layer is read with both letters of a ligature that has one box" {
+  plain = line("Jefy").characters
+  jeffy = Block { characters: plain[..3] + plain[2..] }
+  roy = line("Roy", Frame { x: 30 })
+  expect finds(
+    "Jeffy Roy",
+    each(
+      [jeffy, word_at("Jetty", 3), roy, word_at("R0y", 30)],
+      [word_at("Jetty", 3), jeffy, word_at("R0y", 30), roy],
+    ),
+  )
 }

@@ -27,6 +27,18 @@ pub fn Index.new(take entries: List<Entry>) -> Index {
   Index { entries, groups }
 }
 
+// Puts entries in an order that's quick however the page was listed: in strips down the page, each
+// from left to right.
+pub fn by_position(take entries: List<Entry>) -> List<Entry> {
+  strip_size = group_size * (1 + (entries.size / group_size).isqrt())
+  entries.sort_by_int(entry => entry.bounds.top)
+  for start in 0..entries.size by strip_size {
+    entries[start..min(start + strip_size, entries.size)].sort_by_int(entry => entry.bounds.left)
+  }
+
+  entries
+}
+
 // Returns the places of the entries that meet these bounds, in the entries' order.
 pub fn Index.near(self, bounds: Bounds) -> List<Place> {
   claim every entry in @entries {

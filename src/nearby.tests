@@ -17,3 +17,15 @@ test "the index finds what looking at every entry does, in the same order" (
   expect Index(entries).near(wanted)
     == entries.filter(entry => wanted.meets(entry.bounds)).map(entry => entry.place)
 }
+
+test "putting entries in order of position loses none" (count: Count, columns: Step) {
+  entries = List.filled_by(count, index => {
+    (left, top) = (-index / (columns + 1), index % (columns + 1))
+    Entry {
+      place: Place { block: 0, index },
+      bounds: Bounds { left, top, right: left, bottom: top },
+    }
+  })
+
+  expect by_position(entries).sorted_by(entry => entry.place.index) == entries
+}

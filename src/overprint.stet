@@ -1,15 +1,15 @@
-// Bold text that's printed a letter at a time reads as "BBoobb". This works out which characters to
-// leave out, to read it as a person does.
+// Bold text that's printed a letter at a time reads as "BBoobb", and two layers may read as
+// "BBoObB". This works out which characters to leave out, to read them as a person does.
 import ./copies { Repeats, repeats }
 import ./page { Page, Place }
 import ./spelling { is_gap }
+import ./turns { Letters }
 
 // A character and its later copies. `second` is the copy that's listed right after it, if any is.
 data Stack { first: Place, second: Place? = none, times: Int = 1, is_blank: Bool }
 
-fn stacks_of(page: Page, repeated: Map<Place, Place>) -> List<Stack> {
+fn stacks_of(page: Page, places: [Place], repeated: Map<Place, Place>) -> List<Stack> {
   var stacks = List<Stack>(), positions = Map<Place, Int>()
-  places = page.places()
   for at, place in places {
     if repeated.get(place) is some(earlier) {
       positions[place] = positions[earlier]
@@ -36,19 +36,16 @@ fn is_double_letter(stacks: [Stack], at: Int) -> Bool {
   neighbors.max() is some(times) and stacks[at].times >= 2 * times
 }
 
-// The first set has all the repeats, and the second spares the double letters. Both are needed,
-// since one letter that's printed twice looks just like a double letter.
-fn ways_to_omit(page: Page, repeated: Map<Place, Place>) -> List<Set<Place>> {
-  if repeated.is_empty() { return [] }
-
-  stacks = stacks_of(page, repeated)
-  var second_letters = Set<Place>()
+// The repeats that may be the second of a double letter. The page is read both with and without
+// them, since one letter that's printed twice looks just the same.
+fn second_letters(page: Page, places: [Place], repeated: Map<Place, Place>) -> Set<Place> {
+  stacks = stacks_of(page, places, repeated)
+  var found = Set<Place>()
   for at, stack in stacks {
-    if stack.second is some(second) and is_double_letter(stacks, at) { second_letters.add(second) }
+    if stack.second is some(second) and is_double_letter(stacks, at) { found.add(second) }
   }
 
-  all_repeats = Set.of(repeated.keys())
-  [all_repeats, all_repeats.difference(second_letters)]
+  found
 }
 
 // Another layer's letters are in the same stacks as bold text's, and may be listed first. So these
@@ -68,6 +65,55 @@ fn close_repeats(page: Page, first_of: Map<Place, Place>) -> List<Map<Place, Pla
   [in_block, in_a_row]
 }
 
+// What to leave out of a layer, with and without its double letters. Only the printings that are
+// listed in a row are counted for those, since a word in one box adds to just one of its letters.
+fn outside_layer(page: Page, order: [Place], displaced: Map<Place, Place>) -> List<Set<Place>> {
+  var in_a_row = Map<Place, Place>()
+  for at, place in order {
+    first = displaced.get(place) else continue
+    if order[at - 1] == first or in_a_row.get(order[at - 1]) == first { in_a_row[place] = first }
+  }
+
+  outside = Set.of(displaced.keys())
+  [outside, outside.difference(second_letters(page, order, in_a_row))]
+}
+
+// One layer has the first letter at each spot, and the other has the last. A letter that has its
+// spot to itself may belong to either, so each layer is read with and without those.
+fn layer_omissions(
+  page: Page,
+  first_of: Map<Place, Place>,
+  known: [Set<Place>],
+) -> List<Set<Place>> {
+  letters = Letters(page)
+  later = letters.displaced(page, letters.places, first_of)
+  if later.is_empty() { return [] }
+
+  backward = letters.places.reversed()
+  earlier = letters.displaced(page, backward, first_of)
+  alone = letters.places.filter(place => not later.has(place) and not earlier.has(place))
+  ways = outside_layer(page, letters.places, later)
+    + outside_layer(page, backward, earlier)
+    + [Set.of(later.keys() + alone), Set.of(earlier.keys() + alone)]
+
+  // A reading of the same stacks as another would only point out each of its words once more.
+  var seen = ([Set<Place>()] + known).map(omitted => stacks_read(letters.places, omitted, first_of))
+  var found = List<Set<Place>>()
+  for omitted in ways {
+    stacks = stacks_read(letters.places, omitted, first_of)
+    if not seen.has(stacks) {
+      seen.push(stacks)
+      found.push(letters.with_blanks(page, omitted))
+    }
+  }
+
+  found
+}
+
+fn stacks_read(places: [Place], omitted: Set<Place>, first_of: Map<Place, Place>) -> List<Place> {
+  places.filter(place => not omitted.has(place)).map(place => first_of.get(place) else place)
+}
+
 // Each set is what to leave out for one more reading of the page.
 pub fn omissions(page: Page) -> List<Set<Place>> {
   // Whole stacks don't depend on the order of their printings. But a later printing may join two
@@ -75,10 +121,16 @@ pub fn omissions(page: Page) -> List<Set<Place>> {
   Repeats { copy_of, first_of } = repeats(page)
   var found = List<Set<Place>>()
   for repeated in [copy_of, first_of] + close_repeats(page, first_of) {
-    for omitted in ways_to_omit(page, repeated) {
+    if repeated.is_empty() { continue }
+
+    all_repeats = Set.of(repeated.keys())
+    for omitted in [
+      all_repeats,
+      all_repeats.difference(second_letters(page, page.places(), repeated)),
+    ] {
       if not omitted.is_empty() { found.push_unique(omitted) }
     }
   }
 
-  found
+  found + layer_omissions(page, first_of, found)
 }

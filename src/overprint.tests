@@ -78,8 +78,9 @@ test "a bold secret is withheld whatever other layers are listed before and afte
 ) {
   plain = helvetica(secret.text)
 
-  // Text that's printed a word at a time is told from the other layers by its block.
-  bold = Embossing { ..embossing, is_by_word: embossing.is_by_word and grouping is :by_layer }
+  // Text that's printed a word at a time needs its own block, if it's between two other layers.
+  is_plain_to_see = grouping is :by_layer or before.is_empty() or after.is_empty()
+  bold = Embossing { ..embossing, is_by_word: embossing.is_by_word and is_plain_to_see }
   layers = before.map(wrong => misread(plain, wrong))
     + [bold.of(plain)]
     + after.map(wrong => misread(plain, wrong))
@@ -91,4 +92,11 @@ test "a bold secret is withheld whatever other layers are listed before and afte
   }
 
   expect left_of(blocks, secret.text) == ""
+}
+
+test "a bold ligature is read as a double letter though it's typed on underscores" {
+  plain = printed_by_letter(helvetica("Jef"), [(0, 0), (0.3, 0)])
+  underscores = helvetica("Jef").map(letter => Character { ..letter, text: "_" })
+  characters = (plain + plain[4..] + underscores).sorted_by(character => character.box.left)
+  expect left_of([Block { characters }], "Jeff") == ""
 }

@@ -136,6 +136,36 @@ test "a phrase spares an entry that takes a ´ after it" {
   expect left_of("Mr Jose´", "José\nkeep: Mr Jose") == "Mr Jose´"
 }
 
+// Each word is printed a letter to a box, and then the other layer has it in one box.
+fn in_turn(words: [(Str, Str)]) -> List<Block> {
+  var blocks = List<Block>(), x = Points(0)
+  for (word, scanned) in words {
+    box = rect(0, 0, Points(6 * word.size), 10)
+    blocks.push(line(word, Frame { x }))
+    blocks.push(Block { frame: Frame { x }, characters: [Character { text: scanned, box }] })
+    x += box.right + 6
+  }
+
+  blocks
+}
+
+test "a phrase spares its entry in two layers that take turns, if both spell it" {
+  list = "Lee\nkeep: Old Lee Street"
+  expect outcome(in_turn([("Old", "Old"), ("Lee", "Lee"), ("Street", "Street")]), list)
+    == (
+      ["Old", "Old", "Lee", "Lee", "Street", "Street"],
+      Listing {
+        kept: [kept_at(2, 0, 1, :spared_by(2)), kept_at(3, 0, 1, :spared_by(2))],
+        absent: [],
+      },
+    )
+}
+
+test "a phrase doesn't spare the other layer's secret that's listed in the middle of it" {
+  blocks = in_turn([("Old", "Mrs"), ("Oak", "Ann"), ("Street", "paid")])
+  expect outcome(blocks, "Ann\nkeep: Old Oak Street").0 == ["Old", "Mrs", "", "", "Street", "paid"]
+}
+
 // The rest compares the search with a model of the rules, on plain ASCII that's never overprinted.
 // In `plain`, ^ is an accent and # is a letter that has no case.
 table Glyph  | text: Str  | plain: Str {

@@ -145,6 +145,19 @@ fn Shape.midway(self, from: Coordinate, to: Coordinate) -> Spot {
 
 fn Shape.center(self) -> Spot { @midway(@box.left, @box.right) }
 
+// Bounds that have the center.
+pub fn Shape.around_center(self) -> Bounds {
+  (x, y) = @center()
+  (left, top) = (Int(x.floor_div(2 * one)), Int(y.floor_div(2 * one)))
+  Bounds { left, top, right: left + 1, bottom: top + 1 }
+}
+
+// True if the other's center is inside this box, and not on its edge.
+pub fn Shape.has_center_of(self, other: Shape) -> Bool {
+  (x, y) = other.center()
+  @outline.sides.all(side => side.a * x + side.b * y + i128(side.offset) * 2 * one > 0)
+}
+
 // Rounding may leave a direction a little longer than `one`. This is the square of its length.
 fn Shape.stretch(self) -> Int {
   Direction { cos, sin } = direction(@frame.angle)
