@@ -114,8 +114,11 @@ fn stacks_read(places: [Place], omitted: Set<Place>, first_of: Map<Place, Place>
   places.filter(place => not omitted.has(place)).map(place => first_of.get(place) else place)
 }
 
-// Each set is what to leave out for one more reading of the page.
-pub fn omissions(page: Page) -> List<Set<Place>> {
+// What to leave out for one more reading of the page. It's only copies, unless that's of a layer.
+pub data Omission { places: Set<Place>, is_layer: Bool }
+
+// The layers come last.
+pub fn omissions(page: Page) -> List<Omission> {
   // Whole stacks don't depend on the order of their printings. But a later printing may join two
   // narrow letters into one stack, so each guess finds names that the other misses.
   Repeats { copy_of, first_of } = repeats(page)
@@ -132,5 +135,7 @@ pub fn omissions(page: Page) -> List<Set<Place>> {
     }
   }
 
-  found + layer_omissions(page, first_of, found)
+  layers = layer_omissions(page, first_of, found)
+  found.map(places => Omission { places, is_layer: false })
+    + layers.map(places => Omission { places, is_layer: true })
 }

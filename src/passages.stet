@@ -47,18 +47,20 @@ fn leave_out(places: [Place], unwanted: Set<Place>) -> List<Place> {
   places.filter(place => not unwanted.has(place))
 }
 
-// Text that's printed twice is also read without its repeats. The whole text is always read, since
-// that's what anyone who has the cleaned page can search.
+// Text that's printed twice is also read without its repeats, and a layer at a time. The whole text
+// is always read, since that's what anyone who has the cleaned page can search.
 pub fn readings_of(page: Page) -> List<Reading> {
   claim result.size == 1 + omissions(page).size
   claim are_clusters_of(result[0].clusters, page, page.places())
   claim every at, omitted in omissions(page) {
-    are_clusters_of(result[at + 1].clusters, page, leave_out(page.places(), omitted))
+    are_clusters_of(result[at + 1].clusters, page, leave_out(page.places(), omitted.places))
   }
 
   places = page.places()
   var readings: List<Reading> = [Reading(page, places)]
-  for omitted in omissions(page) { readings.push(Reading(page, leave_out(places, omitted))) }
+  for omitted in omissions(page) {
+    readings.push(Reading(page, leave_out(places, omitted.places), omitted.is_layer))
+  }
 
   readings
 }

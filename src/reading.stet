@@ -151,13 +151,14 @@ fn Spelled.clusters_among(self, start: Size, end: Size) -> (Size, Size) {
 
 pub type Reading {
   pub readonly clusters: List<Cluster>,
+  pub readonly is_layer: Bool,  // It may leave out more than copies.
   with_dashes: Spelled,
   without_dashes: Spelled,
 }
   claim @with_dashes.spells(@clusters, true) and @without_dashes.spells(@clusters, false)
 
 // Reads the characters at these places.
-pub fn Reading.new(page: Page, places: [Place]) -> Reading {
+pub fn Reading.new(page: Page, places: [Place], is_layer: Bool = false) -> Reading {
   claim are_clusters_of(result.clusters, page, places)
 
   clusters = cluster(page, places)
@@ -165,6 +166,7 @@ pub fn Reading.new(page: Page, places: [Place]) -> Reading {
     with_dashes: Spelled(clusters, keeps_dashes: true),
     without_dashes: Spelled(clusters, keeps_dashes: false),
     clusters,
+    is_layer,
   }
 }
 

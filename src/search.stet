@@ -134,12 +134,21 @@ fn mark(edit marks: [Bool], one: Occurrence) {
   for at in one.first..one.end { marks[at] = true }
 }
 
+// Leaving a layer out may cut a word short, as it does under a stamp. So a layer's occurrence isn't
+// whole if one of the `uncut` readings has it inside a word.
+fn extent_of(query: Query, one: Occurrence, words: Words, uncut: [Words]) -> Extent {
+  extent = words.extent(query, one.start)
+  is_cut = extent.is_whole and uncut.any(other => other.has_inside_a_word(query, extent))
+  Extent { ..extent, is_whole: extent.is_whole and not is_cut }
+}
+
 // Marks the clusters of the entry's occurrences that are to be withheld, and returns the others.
 fn sift(
   entry: Item,
   occurrences: [Occurrence],
   reading: Reading,
   words: Words,
+  uncut: [Words],
   spared: Spared,
   edit marks: [Bool],
 ) -> List<Skipped> {
@@ -162,7 +171,7 @@ fn sift(
       is_marked(marks, done) or any skipped in left { skipped.is_for(reading, done, entry.line) }
     }
 
-    extent = words.extent(entry.query, one.start)
+    extent = extent_of(entry.query, one, words, uncut)
     clusters = reading.clusters[one.first..one.end]
     if reason_to_keep(extent, clusters, must_be_whole, spared) is some(reason) {
       kept = Kept { place: reading.clusters[one.first].places[0], line: entry.line, reason }
@@ -190,7 +199,14 @@ fn marked_places(reading: Reading, marks: [Bool]) -> Set<Place> {
   places
 }
 
-fn Search.read(edit self, reading: Reading, words: Words, entries: [Item], spared: Spared) {
+fn Search.read(
+  edit self,
+  reading: Reading,
+  words: Words,
+  uncut: [Words],
+  entries: [Item],
+  spared: Spared,
+) {
   claim @misses_nothing(reading, entries)
   claim @taken.has_all(old @taken) and every skipped in old @skipped { @skipped.has(skipped) }
   claim every place in @taken {
@@ -217,7 +233,7 @@ fn Search.read(edit self, reading: Reading, words: Words, entries: [Item], spare
 
     occurrences = reading.occurrences(entry.query)
     if not occurrences.is_empty() { @absent.retain(line => line != entry.line) }
-    @skipped.append(sift(entry, occurrences, reading, words, spared, edit marks))
+    @skipped.append(sift(entry, occurrences, reading, words, uncut, spared, edit marks))
   }
 
   @taken.add_all(marked_places(reading, marks))
@@ -241,7 +257,8 @@ pub fn search(page: Page, secrets: Secrets) -> Search {
       any done in readings { is_in_entry(place, done, secrets.entries) }
     }
 
-    found.read(reading, words[at], secrets.entries, spared)
+    uncut = if reading.is_layer { readings.count(other => not other.is_layer) } else { 0 }
+    found.read(reading, words[at], words[..uncut], secrets.entries, spared)
   }
 
   found

@@ -166,6 +166,21 @@ test "a phrase doesn't spare the other layer's secret that's listed in the middl
   expect outcome(blocks, "Ann\nkeep: Old Oak Street").0 == ["Old", "Mrs", "", "", "Street", "paid"]
 }
 
+test "a short entry is whole in a layer that takes turns by letter, even on a form's zeros" {
+  typed = line("4412").characters.flat_map(digit => [Character { ..digit, text: "0" }, digit])
+  block = Block { characters: typed + line("000000").characters[4..] }
+  expect outcome([block], "4412") == (["00"], Listing { kept: [], absent: [] })
+}
+
+test "a word isn't cut short by a stamp, or by being partly bold" {
+  stamp = line(each("XXX", "X"), Frame { x: each(Points(0), 18) })
+  expect outcome([line("annual"), stamp], "Ann").1.kept == [kept_at(0, 0, 1)]
+
+  partly_bold = Block { characters: bold("Bob").characters + line("Bobby").characters[3..] }
+  expect outcome([partly_bold], "Bob")
+    == (["BBoobbby"], Listing { kept: [kept_at(0, 0, 1)], absent: [] })
+}
+
 // The rest compares the search with a model of the rules, on plain ASCII that's never overprinted.
 // In `plain`, ^ is an accent and # is a letter that has no case.
 table Glyph  | text: Str  | plain: Str {

@@ -122,3 +122,11 @@ pub fn Words.extent(self, query: Query, start: Size) -> Extent {
     is_whole: not first.runs_in and not last.runs_out,
   }
 }
+
+// True if these words have the same letters as an occurrence in another reading, inside a word.
+pub fn Words.has_inside_a_word(self, query: Query, other: Extent) -> Bool {
+  letters = if query.keeps_dashes { @with_dashes } else { @without_dashes }
+  start = letters.partition_point(letter => letter.position < other.first)
+  start + query.letters.size <= letters.size
+    and @extent(query, start) == Extent { ..other, is_whole: false }
+}
