@@ -89,8 +89,9 @@
   reading is withheld, and a phrase spares what's between its first and last letters in any reading,
   if each of its letters is part of a phrase or a copy of one that is. A bold word may be pointed
   out more than once, at a letter and at its copies.
-- A layer doesn't make a short entry whole if the same letters are inside a word when only copies are
-  left out. So a stamp over the end of "annual" doesn't leave an "Ann".
+- A layer doesn't make a short entry or a phrase whole if the same letters are inside a word when at
+  most copies are left out. So a stamp over the end of "annual" doesn't leave an "Ann".
+- A phrase spares nothing if it's only found without the characters that have a spot to themselves.
 - An entry of six or more letters and digits is only ever kept as "spared", even inside a word.
 - Occurrences that begin in one character and are kept for different reasons get a line each.
 - With `--list`, an option that's given twice is refused, so that a second list can't replace the

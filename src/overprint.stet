@@ -2,8 +2,12 @@
 // "BBoObB". This works out which characters to leave out, to read them as a person does.
 import ./copies { Repeats, repeats }
 import ./page { Page, Place }
+import ./reading { Scope }
 import ./spelling { is_gap }
 import ./turns { Letters }
+
+// What to leave out for one more reading of the page.
+pub data Omission { places: Set<Place>, scope: Scope }
 
 // A character and its later copies. `second` is the copy that's listed right after it, if any is.
 data Stack { first: Place, second: Place? = none, times: Int = 1, is_blank: Bool }
@@ -80,30 +84,30 @@ fn outside_layer(page: Page, order: [Place], displaced: Map<Place, Place>) -> Li
 
 // One layer has the first letter at each spot, and the other has the last. A letter that has its
 // spot to itself may belong to either, so each layer is read with and without those.
-fn layer_omissions(
-  page: Page,
-  first_of: Map<Place, Place>,
-  known: [Set<Place>],
-) -> List<Set<Place>> {
+fn layer_omissions(page: Page, first_of: Map<Place, Place>, known: [Omission]) -> List<Omission> {
   letters = Letters(page)
   later = letters.displaced(page, letters.places, first_of)
   if later.is_empty() { return [] }
 
   backward = letters.places.reversed()
   earlier = letters.displaced(page, backward, first_of)
-  alone = letters.places.filter(place => not later.has(place) and not earlier.has(place))
-  ways = outside_layer(page, letters.places, later)
-    + outside_layer(page, backward, earlier)
-    + [Set.of(later.keys() + alone), Set.of(earlier.keys() + alone)]
+  alone = Set.of(letters.places.filter(place => not later.has(place) and not earlier.has(place)))
+  layers = outside_layer(page, letters.places, later) + outside_layer(page, backward, earlier)
+  ways = layers.map(places => Omission { places, scope: :layer })
+    + [later, earlier].map(other => Omission {
+      places: alone.union(Set.of(other.keys())),
+      scope: :overlaps,
+    })
 
   // A reading of the same stacks as another would only point out each of its words once more.
-  var seen = ([Set<Place>()] + known).map(omitted => stacks_read(letters.places, omitted, first_of))
-  var found = List<Set<Place>>()
-  for omitted in ways {
-    stacks = stacks_read(letters.places, omitted, first_of)
+  var seen = known.map(omission => stacks_read(letters.places, omission.places, first_of))
+  seen.push(stacks_read(letters.places, Set(), first_of))
+  var found = List<Omission>()
+  for Omission { places, scope } in ways {
+    stacks = stacks_read(letters.places, places, first_of)
     if not seen.has(stacks) {
       seen.push(stacks)
-      found.push(letters.with_blanks(page, omitted))
+      found.push(Omission { places: letters.with_blanks(page, places), scope })
     }
   }
 
@@ -114,28 +118,21 @@ fn stacks_read(places: [Place], omitted: Set<Place>, first_of: Map<Place, Place>
   places.filter(place => not omitted.has(place)).map(place => first_of.get(place) else place)
 }
 
-// What to leave out for one more reading of the page. It's only copies, unless that's of a layer.
-pub data Omission { places: Set<Place>, is_layer: Bool }
-
 // The layers come last.
 pub fn omissions(page: Page) -> List<Omission> {
   // Whole stacks don't depend on the order of their printings. But a later printing may join two
   // narrow letters into one stack, so each guess finds names that the other misses.
   Repeats { copy_of, first_of } = repeats(page)
-  var found = List<Set<Place>>()
+  var found = List<Omission>()
   for repeated in [copy_of, first_of] + close_repeats(page, first_of) {
     if repeated.is_empty() { continue }
 
     all_repeats = Set.of(repeated.keys())
-    for omitted in [
-      all_repeats,
-      all_repeats.difference(second_letters(page, page.places(), repeated)),
-    ] {
-      if not omitted.is_empty() { found.push_unique(omitted) }
+    doubled = second_letters(page, page.places(), repeated)
+    for places in [all_repeats, all_repeats.difference(doubled)] {
+      if not places.is_empty() { found.push_unique(Omission { places, scope: :full_text }) }
     }
   }
 
-  layers = layer_omissions(page, first_of, found)
-  found.map(places => Omission { places, is_layer: false })
-    + layers.map(places => Omission { places, is_layer: true })
+  found + layer_omissions(page, first_of, found)
 }

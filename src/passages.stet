@@ -59,7 +59,7 @@ pub fn readings_of(page: Page) -> List<Reading> {
   places = page.places()
   var readings: List<Reading> = [Reading(page, places)]
   for omitted in omissions(page) {
-    readings.push(Reading(page, leave_out(places, omitted.places), omitted.is_layer))
+    readings.push(Reading(page, leave_out(places, omitted.places), omitted.scope))
   }
 
   readings

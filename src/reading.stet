@@ -149,16 +149,20 @@ fn Spelled.clusters_among(self, start: Size, end: Size) -> (Size, Size) {
   (first, @starts.partition_point(offset => offset < end))
 }
 
+// What a reading leaves out: at most copies, or else another layer, or that and every letter that's
+// alone in its spot.
+pub type Scope = full_text | layer | overlaps
+
 pub type Reading {
   pub readonly clusters: List<Cluster>,
-  pub readonly is_layer: Bool,  // It may leave out more than copies.
+  pub readonly scope: Scope,
   with_dashes: Spelled,
   without_dashes: Spelled,
 }
   claim @with_dashes.spells(@clusters, true) and @without_dashes.spells(@clusters, false)
 
 // Reads the characters at these places.
-pub fn Reading.new(page: Page, places: [Place], is_layer: Bool = false) -> Reading {
+pub fn Reading.new(page: Page, places: [Place], scope: Scope = :full_text) -> Reading {
   claim are_clusters_of(result.clusters, page, places)
 
   clusters = cluster(page, places)
@@ -166,7 +170,7 @@ pub fn Reading.new(page: Page, places: [Place], is_layer: Bool = false) -> Readi
     with_dashes: Spelled(clusters, keeps_dashes: true),
     without_dashes: Spelled(clusters, keeps_dashes: false),
     clusters,
-    is_layer,
+    scope,
   }
 }
 

@@ -103,14 +103,38 @@ fn words_of(page: Page, reading: Reading) -> Words {
   Words(page, Set.of(reading.clusters.flat_map(cluster => cluster.places)))
 }
 
+// For a layer, these are the words of the readings that have the full text, which come first.
+fn uncut_for(reading: Reading, readings: [Reading], words: [Words]) -> [Words] {
+  words[
+    ..if reading.scope is :full_text {
+      0
+    } else {
+      readings.count(other => other.scope is :full_text)
+    }
+  ]
+}
+
+// Leaving a layer out may cut a word short, as it does under a stamp. So a layer's occurrence isn't
+// whole if one of the `uncut` readings has it inside a word.
+fn extent_of(query: Query, one: Occurrence, words: Words, uncut: [Words]) -> Extent {
+  extent = words.extent(query, one.start)
+  is_cut = extent.is_whole and uncut.any(other => other.has_inside_a_word(query, extent))
+  Extent { ..extent, is_whole: extent.is_whole and not is_cut }
+}
+
 // A phrase that's found in one reading spares its entries in all of them.
 fn spared_in(page: Page, readings: [Reading], words: [Words], phrases: [Item]) -> Spared {
   var spared = Spared()
   var marks = readings.map(reading => List.filled(reading.clusters.size, false))
   for Item { line, query } in phrases {
     for at, reading in readings {
+      // This joins bold words that have plain ones between them, which is no reason to spare a
+      // name.
+      if reading.scope is :overlaps { continue }
+
       occurrences = reading.occurrences(query)
-      extents = occurrences.map(one => words[at].extent(query, one.start))
+      uncut = uncut_for(reading, readings, words)
+      extents = occurrences.map(one => extent_of(query, one, words[at], uncut))
       spared.add(line, extents)
       for index, one in occurrences {
         if extents[index].is_whole { mark(edit marks[at], one) }
@@ -132,14 +156,6 @@ fn mark(edit marks: [Bool], one: Occurrence) {
   claim every at, mark in marks { mark == ((old marks)[at] or one.first <= at < one.end) }
 
   for at in one.first..one.end { marks[at] = true }
-}
-
-// Leaving a layer out may cut a word short, as it does under a stamp. So a layer's occurrence isn't
-// whole if one of the `uncut` readings has it inside a word.
-fn extent_of(query: Query, one: Occurrence, words: Words, uncut: [Words]) -> Extent {
-  extent = words.extent(query, one.start)
-  is_cut = extent.is_whole and uncut.any(other => other.has_inside_a_word(query, extent))
-  Extent { ..extent, is_whole: extent.is_whole and not is_cut }
 }
 
 // Marks the clusters of the entry's occurrences that are to be withheld, and returns the others.
@@ -257,8 +273,7 @@ pub fn search(page: Page, secrets: Secrets) -> Search {
       any done in readings { is_in_entry(place, done, secrets.entries) }
     }
 
-    uncut = if reading.is_layer { readings.count(other => not other.is_layer) } else { 0 }
-    found.read(reading, words[at], words[..uncut], secrets.entries, spared)
+    found.read(reading, words[at], uncut_for(reading, readings, words), secrets.entries, spared)
   }
 
   found

@@ -181,6 +181,17 @@ test "a word isn't cut short by a stamp, or by being partly bold" {
     == (["BBoobbby"], Listing { kept: [kept_at(0, 0, 1)], absent: [] })
 }
 
+test "a phrase isn't put together from bold words that are apart, or cut short by a stamp" {
+  list = "Lee\nkeep: Lee Street"
+  blocks: List<Block> = [
+    bold("Lee"),
+    line("lives at", Frame { y: 14 }),
+    Block { ..bold("Street"), frame: Frame { y: 28 } },
+  ]
+  expect outcome(blocks, list).0[0] == ""
+  expect outcome([line("X", Frame { x: 60 }), line("Lee Streets")], list).0[1] == " Streets"
+}
+
 // The rest compares the search with a model of the rules, on plain ASCII that's never overprinted.
 // In `plain`, ^ is an accent and # is a letter that has no case.
 table Glyph  | text: Str  | plain: Str {
