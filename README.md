@@ -172,9 +172,9 @@ the text beneath. Its copies go too, but it brings in nothing else.
 
 **Layers that take turns** in the listing, by line, word or letter, are each searched by themselves.
 Two characters share a spot if one's center is inside the other's box, and neither is over twice as
-high. One layer has the first character that's listed at each spot, and the other has the last. A
-character that has its spot to itself could belong to either, so each layer is searched both with
-and without all such characters.
+high. One layer has the first character that's listed at each spot, and the other has the last of
+the rest. A character that has its spot to itself could belong to either, so each layer is searched
+both with and without all such characters.
 - It misses layers that are shifted by half a character or more, or where one is over twice as high
   as the other. It misses the middle one of three.
 - It misses a secret if the layers change order in the middle of it and both orders have a

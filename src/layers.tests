@@ -140,7 +140,10 @@ test "a secret that either layer spells is withheld, however they take turns" (
 
   whole =
     List.filled_by(2, layer => List.filled_by(layers[layer].size, at => (Int(layer), Int(at))))
-  unit = max(Int(turn), max(Int(right.unit), Int(other.unit)))
+
+  // A box may be listed among the other layer's, unless a dropped word would change which is first.
+  largest = max(Int(turn), max(Int(right.unit), Int(other.unit)))
+  unit = if unevenness is :dropped { largest } else { Int(turn) }
   by_turn =
     whole.flat_map(ids => ids).group_by(((layer, at)) => (layers[layer][at].units[unit], layer))
   turns = by_turn.keys().sorted().map(key => by_turn[key])

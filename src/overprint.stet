@@ -82,14 +82,15 @@ fn outside_layer(page: Page, order: [Place], displaced: Map<Place, Place>) -> Li
   [outside, outside.difference(second_letters(page, order, in_a_row))]
 }
 
-// One layer has the first letter at each spot, and the other has the last. A letter that has its
-// spot to itself may belong to either, so each layer is read with and without those.
+// One layer has the first letter at each spot, and the other has the last of the rest. A letter
+// that has its spot to itself may belong to either, so each layer is read with and without those.
 fn layer_omissions(page: Page, first_of: Map<Place, Place>, known: [Omission]) -> List<Omission> {
   letters = Letters(page)
   later = letters.displaced(page, letters.places, first_of)
   if later.is_empty() { return [] }
 
-  backward = letters.places.reversed()
+  // A word in one box may be listed among its letters, so the first layer's letters go last.
+  backward = letters.places.reversed().sorted_by(place => not later.has(place))
   earlier = letters.displaced(page, backward, first_of)
   alone = Set.of(letters.places.filter(place => not later.has(place) and not earlier.has(place)))
   layers = outside_layer(page, letters.places, later) + outside_layer(page, backward, earlier)
