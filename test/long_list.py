@@ -2,6 +2,7 @@
 """Runs pages of 100,000 characters against lists of 200 lines."""
 import json
 import os
+import re
 import resource
 import subprocess
 
@@ -49,6 +50,26 @@ check("plain", [row(TEXT, at) for at in range(500)], LINES, LEFT, 5000, 98)
 
 bold = [row(TEXT, at, (0, 0.25)) for at in range(250)]
 check("bold", bold, LINES, "".join(c * 2 for c in LEFT), 2500, 98)
+
+# Two layers that take turns, by letter and then by word. The first misreads the number.
+by_letter = [row(TEXT, at, (0, 0)) for at in range(250)]
+for block in by_letter:
+    for character in block["characters"][::2]:
+        character["text"] = character["text"].upper().replace("8", "B")
+check("layers by letter", by_letter, LINES, "".join(c.upper() + c for c in LEFT), 5000, 98)
+
+
+def by_word(text, at):
+    letters, characters = row(text, at)["characters"], []
+    for word in re.finditer(r"(\S+) ", text):
+        box = [6 * word.start(), 0, 6 * word.end(1), 10]
+        characters += [{"text": word[1].replace("8", "B"), "box": box}]
+        characters += letters[word.start() : word.end()]
+    return {**row("", at), "characters": characters}
+
+
+blocks = [by_word("Bob paid 98 76 5432 to me on a weekday. " * 5, at) for at in range(400)]
+check("layers by word", blocks, LINES, " paidpaid  toto meme onon aa weekday.weekday. " * 5, 0, 98)
 
 # Every line occurs at nearly every character, and no phrase is long enough to spare an entry.
 zeros = [row("0" * 200, at) for at in range(500)]
