@@ -101,10 +101,13 @@ spec fn Spelled.is_found_before(self, limit: Int, at: Int, wanted: [Char]) -> Bo
 
 // Returns the first letter of every occurrence, in order. Occurrences may overlap.
 fn Spelled.starts_of(self, wanted: [Char]) -> List<Size> {
+  require wanted.size > 0
   claim every start: Size { result.has(start) == @occurs_at(wanted, start) }
 
   var found = List<Size>()
   for start in 0..@letters.size - wanted.size + 1 {
+    // Most starts are ruled out more quickly by their first letter.
+    if @letters[start] != wanted[0] { continue }
     if @letters[start..start + wanted.size] == wanted { found.push(start) }
   }
 
