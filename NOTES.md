@@ -30,8 +30,8 @@
   alike. If a passage matches part of a character, the whole character is withheld.
 - An accent is any nonspacing mark that's left when Unicode takes a character apart (NFKD). That
   includes the Greek iota subscript, Japanese voicing marks, and many Indic and Thai vowel signs.
-  The apostrophes are ' ‘ ’ ‚ ‛ ʼ ´ ` and ′. A passage or a list's line that has only these, accents,
-  underscores and spaces has nothing to look for, and is refused.
+  The apostrophes are ' ‘ ’ ‚ ‛ ʼ ´ ` and ′. A passage or a list's line that has only these,
+  accents, underscores and spaces has nothing to look for, and is refused.
 - The accents that follow an occurrence as characters of their own are withheld, as in "Zoe¨", even
   if they're a row of ¯ in the next block. An accent before its first letter isn't, and nor is an
   apostrophe at either end. A ´ that follows it is withheld only if the passage ends with an acute
@@ -91,7 +91,6 @@
   out more than once, at a letter and at its copies.
 - A layer doesn't make a short entry or a phrase whole if the same letters are inside a word when at
   most copies are left out. So a stamp over the end of "annual" doesn't leave an "Ann".
-- A phrase spares nothing if it's only found without the characters that have a spot to themselves.
 - An entry of six or more letters and digits is only ever kept as "spared", even inside a word.
 - Occurrences that begin in one character and are kept for different reasons get a line each.
 - With `--list`, an option that's given twice is refused, so that a second list can't replace the

@@ -176,11 +176,13 @@ high. One layer has the first character that's listed at each spot, and the othe
 the rest. A character that has its spot to itself could belong to either, so each layer is searched
 both with and without all such characters.
 - It misses layers that are shifted by half a character or more, or where one is over twice as high
-  as the other. It misses the middle one of three.
+  as the other.
+- Of three or more layers, one in the middle is only found if it's listed whole. If that one is
+  printed twice a word at a time, it also needs a block to itself.
 - It misses a secret if the layers change order in the middle of it and both orders have a
   misreading, or if each layer has a character there that the other lacks.
 - It joins overprinted words across plain text, so "Bob Roy" is taken from "**Bob** paid **Roy**"
-  if the bold is printed twice.
+  if the bold is printed twice. A phrase that's only found that way spares nothing.
 
 ## What's proved, and what's only tested
 
@@ -236,8 +238,8 @@ The proofs take these as given, and they're only tested:
 - Picking the repeats to leave out, when text that's printed twice is searched again without them.
   That's tried on random words with ligatures, printed up to three times, and on embossed names with
   their printings in any order, between layers that misread them.
-- Picking the characters of each layer. Random pairs of layers that take turns are checked to lose
-  all that they lose when they're listed whole.
+- Picking the characters of each layer. Random pairs of layers that take turns, within the limits
+  above, are checked to lose all the letters that they lose when they're listed whole.
 
 Also only tested:
 - Reading a list, and which of its occurrences are long enough, whole or spared. Those choices, the
@@ -261,4 +263,5 @@ A page of 100,000 characters and 5,000 blackouts takes about a second. The time 
 number of characters times the number of blackouts and text passages. A watermark across that many
 withheld characters takes another second, and 5,000 printings of two texts in one spot take two.
 A list of 200 lines adds about 0.2 s, or two seconds if every line occurs at nearly every character.
+With that list, two layers take about a second, and a page that's overprinted in every way, three.
 `--context 100` adds about 0.2 s and 15 MB of report for every 100,000 lines that it quotes.
