@@ -105,13 +105,9 @@ fn words_of(page: Page, reading: Reading) -> Words {
 
 // For a layer, these are the words of the readings that have the full text, which come first.
 fn uncut_for(reading: Reading, readings: [Reading], words: [Words]) -> [Words] {
-  words[
-    ..if reading.scope is :full_text {
-      0
-    } else {
-      readings.count(other => other.scope is :full_text)
-    }
-  ]
+  if reading.scope is :full_text { return [] }
+
+  words[..readings.count(other => other.scope is :full_text)]
 }
 
 // Leaving a layer out may cut a word short, as it does under a stamp. So a layer's occurrence isn't
@@ -128,8 +124,7 @@ fn spared_in(page: Page, readings: [Reading], words: [Words], phrases: [Item]) -
   var marks = readings.map(reading => List.filled(reading.clusters.size, false))
   for Item { line, query } in phrases {
     for at, reading in readings {
-      // This joins bold words that have plain ones between them, which is no reason to spare a
-      // name.
+      // Such a reading joins bold words that are far apart, which is no reason to spare a name.
       if reading.scope is :overlaps { continue }
 
       occurrences = reading.occurrences(query)
