@@ -52,5 +52,6 @@ page.append({"frame": {"angle": 1}, "characters": [{"text": "X", "box": [0, 0, 1
 kept = TEXT.replace("98765432", "")
 assert cleaned_lines(page, {"text": "9876 5432"}) == [kept, kept.replace(" ", "")] * 400 + ["X"]
 
-# With all but the last space of each line withheld, most of the watermark is within their boxes.
-assert cleaned_lines(page, {"text": TEXT}) == [" ", ""] * 400 + [""]
+# The text repeats, so in its own layer it also runs from each line into the next. With all but the
+# page's last space withheld, most of the watermark is within their boxes.
+assert cleaned_lines(page, {"text": TEXT}) == ["", ""] * 399 + [" ", ""] + [""]
