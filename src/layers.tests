@@ -1,4 +1,3 @@
-import arrays
 import ./copies { index_of }
 import ./page { Angle, Block, Character, Coordinate, Frame, Points, Rect }
 import ./passages { withheld_places }
@@ -129,8 +128,11 @@ test "a secret that either layer spells is withheld, however they take turns" (
 ) {
   // README.md's limit: a secret is missed if each layer has something there that the other lacks.
   unevenness = other.slips.first_where(slip => slip is :dropped | :specked) else :faithful
-  slips =
-    arrays.map(other.slips, slip => if slip is :dropped | :specked { unevenness } else { slip })
+  var slips = copy other.slips
+  for edit slip in slips {
+    if slip is :dropped | :specked { slip = unevenness }
+  }
+
   var layers: List<List<Glyph>> = [
     Scan { ..right, slips: [:faithful; 7] }.of(sample.text, 0),
     Scan { ..other, slips }.of(sample.text, Points.units(1000 * shift)),
