@@ -1,9 +1,9 @@
 import ./page { Angle, Block, Character, Coordinate, Frame, Points, Rect }
-import ./samples { line, rect }
+import ./samples { line, page_of, rect }
 
 // The blocks of the characters that are withheld if the first is named.
 fn blocks_withheld(blocks: List<Block>) -> List<Int> {
-  page = Page { blocks, blackouts: [], withhold: [] }
+  page = page_of(blocks)
   with_copies(page, index_of(page), Set.of([Place { block: 0, index: 0 }]))
     .map(place => Int(place.block))
     .sorted()
@@ -95,7 +95,7 @@ test "the copies are those of a model in whole numbers" (digits: Digits) {
 }
 
 test "a stack has just the characters that are withheld along with its first" (digits: Digits) {
-  page = Page { blocks: digits.map(digit => digit.block()), blackouts: [], withhold: [] }
+  page = page_of(digits.map(digit => digit.block()))
   first_of = repeats(page).first_of
   for place in page.places() {
     stack = with_copies(page, index_of(page), Set.of([place]))
@@ -110,7 +110,7 @@ test "the repeats are the characters with an earlier copy" (digits: Digits, rows
     frame: Frame { y: Points(rows[at] / 2 * 39) },
   })
 
-  found = repeats(Page { blocks, blackouts: [], withhold: [] })
+  found = repeats(page_of(blocks))
   for block, digit in digits {
     var has_copy = false
     for earlier in 0..block {

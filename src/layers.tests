@@ -1,7 +1,7 @@
 import ./copies { index_of }
 import ./page { Angle, Block, Character, Coordinate, Frame, Points, Rect }
 import ./passages { withheld_places }
-import ./samples { line, rect }
+import ./samples { line, one_box, page_of, rect, row }
 import ./search { search }
 import ./secrets
 
@@ -11,7 +11,7 @@ fn block_of(frame: Frame, boxes: [Rect]) -> Block {
 
 // Whether the one character of the first block is beneath those of the second.
 fn is_beneath(character: Block, over: Block) -> Bool {
-  page = Page { blocks: [character, over], blackouts: [], withhold: [] }
+  page = page_of([character, over])
   listed = Set.of(page.places()[1..])
   beneath(page, index_of(page), listed).has(Place { block: 0, index: 0 })
 }
@@ -108,7 +108,7 @@ fn withheld_from(layers: [List<Glyph>], groups: [List<Id>], frame: Frame, entry:
     characters: ids.map(((layer, at)) => layers[layer][at].character),
   })
 
-  page = Page { blocks, blackouts: [], withhold: [] }
+  page = page_of(blocks)
   withheld = withheld_places(page, search(page, secrets.read(entry)).taken)
   Set.of(withheld.map(place => groups[place.block][place.index]))
 }
@@ -182,21 +182,18 @@ test "a secret that either layer spells is withheld, however they take turns" (
 
 // Whether the passage is found.
 fn finds(passage: Text, blocks: List<Block>) -> Bool {
-  _ = withheld_places(Page { blocks, blackouts: [], withhold: [:text(passage)] }) catch _ {
-    return false
-  }
+  _ = withheld_places(page_of(blocks, [:text(passage)])) catch _ { return false }
 
   true
 }
 
-// One character in a box that's 18 wide.
-fn word_at(text: Text, x: Coordinate, y: Coordinate = 0, height: Coordinate = 10) -> Block {
-  Block { frame: Frame { x, y }, characters: [Character { text, box: rect(0, 0, 18, height) }] }
-}
-
 // Whether a misread word with this box is left out of the layer that's listed around it.
 fn is_other_layer(x: Coordinate, y: Coordinate, height: Coordinate) -> Bool {
-  finds("Bob Roy", [word_at("Bob", 0), word_at("8ob", x, y, height), word_at("Roy", 40)])
+  finds("Bob Roy", [
+    one_box("Bob"),
+    one_box("8ob", Frame { x, y }, height),
+    one_box("Roy", Frame { x: 40 }),
+  ])
 }
 
 test is_other_layer {
@@ -212,10 +209,10 @@ test is_other_layer {
 test "a watermark doesn't hide the layers that it's over" {
   watermark = Block { characters: [Character { text: "X", box: rect(-5, -20, 70, 30) }] }
   layers: List<Block> = [
-    word_at("8ob", 0),
-    word_at("Bob", 0),
-    word_at("R0y", 24),
-    word_at("Roy", 24),
+    one_box("8ob"),
+    one_box("Bob"),
+    one_box("R0y", Frame { x: 24 }),
+    one_box("Roy", Frame { x: 24 }),
   ]
   expect finds("Bob Roy", each(layers + [watermark], [watermark] + layers))
 }
@@ -223,12 +220,13 @@ test "a watermark doesn't hide the layers that it's over" {
 test "a layer is read with both letters of a ligature that has one box" {
   plain = line("Jefy").characters
   jeffy = Block { characters: plain[..3] + plain[2..] }
+  jetty = row([("Jetty", 3, 21)])
   roy = line("Roy", Frame { x: 30 })
   expect finds(
     "Jeffy Roy",
     each(
-      [jeffy, word_at("Jetty", 3), roy, word_at("R0y", 30)],
-      [word_at("Jetty", 3), jeffy, word_at("R0y", 30), roy],
+      [jeffy, jetty, roy, one_box("R0y", Frame { x: 30 })],
+      [jetty, jeffy, one_box("R0y", Frame { x: 30 }), roy],
     ),
   )
 }

@@ -1,9 +1,10 @@
 // These tests run the real main on a simulated machine.
 import server/scenarios { CommandResult, check_all_or_nothing, read_file, run_command, write_file }
-import ./page {
-  Blackout, Block, Character, Coordinate, Frame, Page, Passage, Points, Proposed, Rect, Span,
+import ./page { Blackout, Block, Character, Frame, Page, Passage, Points, Proposed, Rect }
+import ./samples {
+  Shift, bold, helvetica, line, lines, one_box, page_of, printed, printed_by_letter, rect, row,
+  span, text_left,
 }
-import ./samples { Shift, helvetica, line, printed, printed_by_letter, rect }
 
 const command = "page.json --cleaned clean.json"
 
@@ -72,7 +73,7 @@ test "the output is the same whatever the secret is" with scenarios {
     output = output_for("Ann", :text("Ann"), box)
     expect output.0.stdout.contains("Withheld characters: 3") and output.1 is not none
     expect output == output_for("4 é", :text("4É"), box)
-    expect output == output_for("Bob", :span(Span { block: 1, first: 4, last: 6 }), box)
+    expect output == output_for("Bob", span(1, 4, 6), box)
   })
 }
 
@@ -124,35 +125,31 @@ fn released(original: Page, report: Str, args: Str = command) -> List<Text> {
   write_file("page.json", original.encode())
   exit_code = if report.starts_with("PASS") { 0 } else { 1 }
   expect run_command(args) == CommandResult { exit_code, stdout: report }
-  cleaned_page().blocks.map(block => block.characters.map(character => character.text).join(""))
-}
-
-// Each character is given by its text, and its left and right edges.
-fn row(frame: Frame, height: Coordinate, cells: [(Str, Coordinate, Coordinate)]) -> Block {
-  characters =
-    cells.map(((text, left, right)) => Character { text, box: rect(left, 0, right, height) })
-  Block { frame, characters }
+  text_left(cleaned_page())
 }
 
 test "a bold name is withheld though its letters are narrow" with scenarios {
-  plain = row(Frame { x: 72, y: 100 }, 7.2, [
-    ("B", 0, 6.7),
-    ("i", 7.3, 8.2),
-    ("l", 9.5, 10.4),
-    ("l", 11.7, 12.6),
-  ])
-  bold = row(Frame { x: 72, y: 120 }, 7.2, [
-    ("B", 0, 6.7),
-    ("B", 0.5, 7.2),
-    ("i", 7.3, 8.2),
-    ("i", 7.8, 8.7),
-    ("l", 9.5, 10.4),
-    ("l", 10, 10.9),
-    ("l", 11.7, 12.6),
-    ("l", 12.2, 13.1),
-  ])
+  plain = row(
+    [("B", 0, 6.7), ("i", 7.3, 8.2), ("l", 9.5, 10.4), ("l", 11.7, 12.6)],
+    Frame { x: 72, y: 100 },
+    height: 7.2,
+  )
+  doubled = row(
+    [
+      ("B", 0, 6.7),
+      ("B", 0.5, 7.2),
+      ("i", 7.3, 8.2),
+      ("i", 7.8, 8.7),
+      ("l", 9.5, 10.4),
+      ("l", 10, 10.9),
+      ("l", 11.7, 12.6),
+      ("l", 12.2, 13.1),
+    ],
+    Frame { x: 72, y: 120 },
+    height: 7.2,
+  )
   original = Page {
-    blocks: [plain, bold],
+    blocks: [plain, doubled],
     blackouts: [Blackout { box: rect(71, 99, 86, 108) }],
     withhold: [:text("Bill")],
   }
@@ -178,11 +175,10 @@ test "a bold name is withheld though its letters are narrow" with scenarios {
 }
 
 test "a double letter whose boxes overlap a little isn't a copy" with scenarios {
-  original = Page {
-    blocks: [row(Frame { x: 72, y: 100 }, 10, [("a", 0, 5.6), ("l", 5.6, 8.1), ("l", 7.8, 10.3)])],
-    blackouts: [],
-    withhold: [:span(Span { block: 1, first: 1, last: 2 })],
-  }
+  original = page_of(
+    [row([("a", 0, 5.6), ("l", 5.6, 8.1), ("l", 7.8, 10.3)], Frame { x: 72, y: 100 })],
+    [span(1, 1, 2)],
+  )
 
   report = """
     FAIL
@@ -203,11 +199,11 @@ test "a double letter whose boxes overlap a little isn't a copy" with scenarios 
 
 test "a scan's second text layer is withheld, though it reads differently" with scenarios {
   frame = Frame { x: 72, y: 100 }
-  layer = row(frame, 10, [("Ann", 0, 18), ("Lce", 24, 42), ("paid", 48, 72)])
+  layer = row([("Ann", 0, 18), ("Lce", 24, 42), ("paid", 48, 72)], frame)
   original = Page {
     blocks: [line("ANN LEE paid", frame), layer],
     blackouts: [Blackout { box: rect(71, 99, 115, 111) }],
-    withhold: [:span(Span { block: 1, first: 1, last: 7 })],
+    withhold: [span(1, 1, 7)],
   }
 
   report = """
@@ -229,15 +225,14 @@ test "a scan's second text layer is withheld, though it reads differently" with 
 }
 
 test "withholding a watermark spares the text beneath it" with scenarios {
-  original = Page {
-    blocks: [
+  original = page_of(
+    [
       line("Fee due", Frame { x: 72, y: 110 }),
-      row(Frame { x: 72, y: 100 }, 30, [("L", 0, 20), ("E", 20, 40), ("E", 40, 60)]),
-      row(Frame { x: 122, y: 100 }, 30, [("X", 0, 30)]),
+      row([("L", 0, 20), ("E", 20, 40), ("E", 40, 60)], Frame { x: 72, y: 100 }, height: 30),
+      row([("X", 0, 30)], Frame { x: 122, y: 100 }, height: 30),
     ],
-    blackouts: [],
-    withhold: [:span(Span { block: 2, first: 1, last: 3 })],
-  }
+    [span(2, 1, 3)],
+  )
 
   report = """
     FAIL
@@ -256,11 +251,6 @@ test "withholding a watermark spares the text beneath it" with scenarios {
 
     """
   with_page("", () => { expect released(original, report) == ["Fee due", "", "X"] })
-}
-
-// Lines that are 14 apart.
-fn lines(texts: [Str]) -> List<Block> {
-  List.filled_by(texts.size, at => line(texts[at], Frame { x: 72, y: Points(100 + 14 * at) }))
 }
 
 test "a name is withheld without its accents, or with them listed first" with scenarios {
@@ -327,13 +317,13 @@ test "a name is withheld with any apostrophe, or none" with scenarios {
 }
 
 test "the cleaned page doesn't give away the widths of a name's letters" with scenarios {
-  question = row(Frame { x: 92, y: 100 }, 10, [("?", 0, 5.56)])
+  question = row([("?", 0, 5.56)], Frame { x: 92, y: 100 })
   original = Page {
     blocks: [
-      row(Frame { x: 72, y: 100 }, 10, [("W", 0, 9.44)]),
-      row(Frame { x: 81.44, y: 100 }, 10, [("i", 0, 2.22)]),
-      row(Frame { x: 83.66, y: 100 }, 10, [("l", 0, 2.22)]),
-      row(Frame { x: 85.88, y: 100 }, 10, [("l", 0, 2.22)]),
+      row([("W", 0, 9.44)], Frame { x: 72, y: 100 }),
+      row([("i", 0, 2.22)], Frame { x: 81.44, y: 100 }),
+      row([("l", 0, 2.22)], Frame { x: 83.66, y: 100 }),
+      row([("l", 0, 2.22)], Frame { x: 85.88, y: 100 }),
       question,
     ],
     blackouts: [Blackout { box: rect(70, 99, 90, 111) }],
@@ -466,11 +456,7 @@ test "a short number is kept inside an amount, but a long one goes from an IBAN"
 }
 
 test "a phrase spares a name, unless another entry withholds it" with scenarios {
-  original = Page {
-    blocks: lines(["Mr Lee, 2 Lee Street", "Lee stated", "Ann Lee Street"]),
-    blackouts: [],
-    withhold: [],
-  }
+  original = page_of(lines(["Mr Lee, 2 Lee Street", "Lee stated", "Ann Lee Street"]))
 
   report = """
     FAIL
@@ -500,29 +486,20 @@ test "a phrase spares a name, unless another entry withholds it" with scenarios 
 }
 
 test "words are told apart by their gaps, within a character and across blocks" with scenarios {
-  original = Page {
-    blocks: [
-      row(Frame { x: 72, y: 100 }, 10, [("A", 0, 6), ("l", 6, 9), ("s", 10, 16), ("o", 16, 22)]),
-      row(Frame { x: 72, y: 114 }, 10, [
-        ("A", 0, 6),
-        ("l", 6, 9),
-        ("s", 10.25, 16.25),
-        ("o", 16.25, 22.25),
-      ]),
-      row(Frame { x: 72, y: 128 }, 10, [("Al,", 0, 12), ("Alps", 15, 36)]),
-      line("Al", Frame { x: 300, y: 100, angle: 90 }),
-      line("e", Frame { x: 300, y: 112, angle: 90 }),
-      row(Frame { x: 72, y: 142 }, 10, [
-        ("致", 0, 10),
-        ("王", 10, 20),
-        ("明", 20, 30),
-        ("先", 30, 40),
-        ("生", 40, 50),
-      ]),
-    ],
-    blackouts: [],
-    withhold: [],
-  }
+  original = page_of([
+    row([("A", 0, 6), ("l", 6, 9), ("s", 10, 16), ("o", 16, 22)], Frame { x: 72, y: 100 }),
+    row([("A", 0, 6), ("l", 6, 9), ("s", 10.25, 16.25), ("o", 16.25, 22.25)], Frame {
+      x: 72,
+      y: 114,
+    }),
+    row([("Al,", 0, 12), ("Alps", 15, 36)], Frame { x: 72, y: 128 }),
+    line("Al", Frame { x: 300, y: 100, angle: 90 }),
+    line("e", Frame { x: 300, y: 112, angle: 90 }),
+    row([("致", 0, 10), ("王", 10, 20), ("明", 20, 30), ("先", 30, 40), ("生", 40, 50)], Frame {
+      x: 72,
+      y: 142,
+    }),
+  ])
 
   report = """
     FAIL
@@ -556,19 +533,19 @@ test "words are told apart by their gaps, within a character and across blocks" 
 
 test "a list adds to the passages, and takes copies and second layers along" with scenarios {
   frame = Frame { x: 72, y: 128 }
-  bold = row(frame, 10, [
-    ("B", 0, 6),
-    ("B", 0.5, 6.5),
-    ("o", 6, 12),
-    ("o", 6.5, 12.5),
-    ("b", 12, 18),
-    ("b", 12.5, 18.5),
-  ])
-  original = Page {
-    blocks: lines(["Bob Street", "Bobby"]) + [bold, row(frame, 10, [("8ob", 0, 18)])],
-    blackouts: [],
-    withhold: [:span(Span { block: 1, first: 1, last: 3 })],
-  }
+  doubled = row(
+    [
+      ("B", 0, 6),
+      ("B", 0.5, 6.5),
+      ("o", 6, 12),
+      ("o", 6.5, 12.5),
+      ("b", 12, 18),
+      ("b", 12.5, 18.5),
+    ],
+    frame,
+  )
+  original =
+    page_of(lines(["Bob Street", "Bobby"]) + [doubled, one_box("8ob", frame)], [span(1, 1, 3)])
 
   report = """
     FAIL
@@ -597,7 +574,7 @@ test "a list adds to the passages, and takes copies and second layers along" wit
 }
 
 test "a page with none of the list's secrets passes" with scenarios {
-  original = Page { blocks: lines(["Terms apply."]), blackouts: [], withhold: [] }
+  original = page_of(lines(["Terms apply."]))
 
   report = """
     PASS
@@ -661,10 +638,8 @@ fn check_context(original: Page, context: Int, report: Str) {
   expect read_file("clean.json") == cleaned
 }
 
-fn unmarked(blocks: List<Block>) -> Page { Page { blocks, blackouts: [], withhold: [] } }
-
 test "a context tells a harmless word from a name" with scenarios {
-  original = unmarked(lines(["Your annual fee is due.", "Ref MrsLee"]))
+  original = page_of(lines(["Your annual fee is due.", "Ref MrsLee"]))
   report = """
     PASS
     Withheld characters: 0 (0 covered, 0 exposed)
@@ -712,7 +687,7 @@ test "a context tells an amount from the end of a card number" with scenarios {
 }
 
 test "every kept line gets a quote, whatever its reason" with scenarios {
-  original = unmarked(lines(["At 4 LEE Street, LEEDS"]))
+  original = page_of(lines(["At 4 LEE Street, LEEDS"]))
   report = """
     PASS
     Withheld characters: 0 (0 covered, 0 exposed)
@@ -746,11 +721,11 @@ test "a quote counts characters as the report does, and spells them as the page 
       block 2, character 4: line 1, inside a word: "to Joanne\u{301}"
 
     """
-  with_list("Jo\nce\n", () => check_context(unmarked(blocks), 6, report))
+  with_list("Jo\nce\n", () => check_context(page_of(blocks), 6, report))
 }
 
 test "a quote stops at the ends of its block, and keeps its spaces" with scenarios {
-  original = unmarked(lines(["Our office, 4 Lee", "Street, is in Leeds "]))
+  original = page_of(lines(["Our office, 4 Lee", "Street, is in Leeds "]))
   report = """
     PASS
     Withheld characters: 0 (0 covered, 0 exposed)
@@ -767,7 +742,7 @@ test "a quote stops at the ends of its block, and keeps its spaces" with scenari
 }
 
 test "a context adds nothing if nothing is kept" with scenarios {
-  original = unmarked(lines(["Terms and conditions"]))
+  original = page_of(lines(["Terms and conditions"]))
   report = """
     PASS
     Withheld characters: 0 (0 covered, 0 exposed)
@@ -788,7 +763,7 @@ test "a quote shows nothing that's withheld, for whatever reason" with scenarios
   block.characters.push(Character { text: "A", box: rect(0.25, 0, 6.25, 10) })
   block.characters.push(Character { text: "Arm", box: rect(0, 0, 18, 10) })
   with_list("Ann\nLee\n", () => {
-    write_file("page.json", Page { ..unmarked([block]), withhold: [:text("Bob")] }.encode())
+    write_file("page.json", page_of([block], [:text("Bob")]).encode())
     expect run_command("{list_command} --context 20").stdout
       .ends_with("  block 1, character 8: line 2, inside a word: \"███ MrsLee ██████\"\n")
   })
@@ -820,7 +795,7 @@ test "so is a context without a list, or a second one" with scenarios {
 }
 
 test "a list's lines may end with CR alone, and begin with a byte order mark" with scenarios {
-  original = unmarked(lines(["Ann and Bob Roy", "4 Lee Street"]))
+  original = page_of(lines(["Ann and Bob Roy", "4 Lee Street"]))
   report = """
     FAIL
     Withheld characters: 10 (0 covered, 10 exposed)
@@ -868,7 +843,7 @@ test "a name is found though it's typed on a form's underscores" with scenarios 
   })
 
   typed = (line("Bob Roy").characters + underscores).sorted_by(character => character.box.left)
-  original = unmarked([
+  original = page_of([
     Block { frame, characters: typed },
     line("bob_roy.pdf", Frame { x: 72, y: 120 }),
     line("ann_fee", Frame { x: 72, y: 140 }),
@@ -955,13 +930,12 @@ test "an embossed name is withheld though its middle printing is last" with scen
 }
 
 test "a bold secret is withheld though another layer is listed before it" with scenarios {
-  bold: List<Shift> = [(0, 0), (0.3, 0)]
   (upper, lower) = (Frame { x: 72, y: 100 }, Frame { x: 72, y: 120 })
-  original = unmarked([
+  original = page_of([
     line("Bob R0y", upper),
-    Block { frame: upper, characters: printed_by_letter(line("Bob Roy").characters, bold) },
+    bold("Bob Roy", upper),
     line("00000000", lower),
-    Block { frame: lower, characters: printed_by_letter(line("12045678").characters, bold) },
+    bold("12045678", lower),
   ])
 
   report = """
@@ -993,7 +967,7 @@ test "a number is withheld though its two layers take turns by word" with scenar
   var blocks = List<Block>()
   for at, word in ["Card", "4412", "5678", "9012", "paid"] {
     frame = Frame { x: Points(72 + 30 * at), y: 100 }
-    blocks.extend([line(word, frame), row(frame, 10, [(word, 0, 24)])])
+    blocks.extend([line(word, frame), one_box(word, frame)])
   }
 
   report = """
@@ -1021,7 +995,7 @@ test "a number is withheld though its two layers take turns by word" with scenar
 
     """
   with_list("4412 5678 9012\n", () => {
-    expect released(unmarked(blocks), report, list_command).join("") == "CardCardpaidpaid"
+    expect released(page_of(blocks), report, list_command).join("") == "CardCardpaidpaid"
   })
 }
 
@@ -1035,7 +1009,7 @@ test "passages are withheld though two layers take turns by letter or by line" w
     ("Leeds", "Leeds"),
   ] {
     frame = Frame { x: 72, y: Points(100 + 12 * at) }
-    blocks.extend([row(frame, 10, [(scanned, 0, Points(6 * text.size))]), line(text, frame)])
+    blocks.extend([one_box(scanned, frame), line(text, frame)])
   }
 
   original = Page {

@@ -1,6 +1,6 @@
 import random
 import ./page { Block, Character, Frame, Points }
-import ./passages { withheld_places }
+import ./passages { left_of }
 import ./samples { Shift, helvetica, printed, printed_by_letter }
 
 table Secret | text: Str {
@@ -35,13 +35,6 @@ fn Embossing.of(self, characters: [Character]) -> List<Character> {
   }
 
   output
-}
-
-// Returns the text that's left.
-fn left_of(blocks: List<Block>, secret: Text) -> Text {
-  page = Page { blocks, blackouts: [], withhold: [:text(secret)] }
-  withheld = withheld_places(page)
-  page.places().filter(place => not withheld.has(place)).map(place => page.text_at(place)).join("")
 }
 
 test "a secret is withheld, and no more, whatever the order of its printings" (

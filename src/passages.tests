@@ -1,5 +1,5 @@
-import ./page { Angle, Block, Character, Coordinate, Frame, Passage, Points }
-import ./samples { line, rect }
+import ./page { Angle, Block, Character, Coordinate, Frame, Points }
+import ./samples { line, page_of, rect, span, text_left }
 import ./search { search }
 import ./secrets
 
@@ -7,7 +7,7 @@ import ./secrets
 fn marked_by(text: Str, withhold: List<Passage>) -> Text {
   parts = text.split('|').list()
   blocks = List.filled_by(parts.size, at => line(parts[at], Frame { y: Points(20 * at) }))
-  places = withheld_places(Page { blocks, blackouts: [], withhold })
+  places = withheld_places(page_of(blocks, withhold))
   var output = ""
   for block, part in parts {
     if block > 0 { output.add("|") }
@@ -17,6 +17,12 @@ fn marked_by(text: Str, withhold: List<Passage>) -> Text {
   }
 
   output
+}
+
+// Returns the text that's left once the passage is withheld.
+pub fn left_of(blocks: List<Block>, passage: Text) -> Text {
+  page = page_of(blocks, [:text(passage)])
+  text_left(page, withheld_places(page)).join("")
 }
 
 fn marked(text: Str, passage: Text) -> Text { marked_by(text, [:text(passage)]) }
@@ -51,8 +57,6 @@ test marked {
   "asleep", "Lee"                       => "as###p"
 }
 
-fn span(block: Int, first: Int, last: Int) -> Passage { :span(Span { block, first, last }) }
-
 test "a span names just those characters" {
   expect marked_by("Lee|Lee Lee", [span(2, 5, 7), span(1, 1, 1), span(2, 6, 6)]) == "#ee|Lee ###"
 }
@@ -81,12 +85,7 @@ test "a passage that names nothing is refused" {
 
 // Whether withholding the first character of "11" also withholds a character that's printed at x.
 fn takes_along(text: Str, x: Coordinate) -> Bool {
-  page = Page {
-    blocks: [line("11"), line(text, Frame { x })],
-    blackouts: [],
-    withhold: [span(1, 1, 1)],
-  }
-
+  page = page_of([line("11"), line(text, Frame { x })], [span(1, 1, 1)])
   places = withheld_places(page)
   not places.has(Place { block: 0, index: 1 }) and places.has(Place { block: 1, index: 0 })
 }
@@ -106,57 +105,56 @@ test "a character that's taken from beneath brings its copies, but nothing else"
     x: Points(x),
   }))
 
-  withheld = withheld_places(Page { blocks, blackouts: [], withhold: [span(1, 1, 1)] })
+  withheld = withheld_places(page_of(blocks, [span(1, 1, 1)]))
   expect withheld.map(place => Int(place.block)).sorted() == [0, 1, 2, 3]
 }
 
-// Each letter of `text` is printed where the digit below it says. Returns the letters that are
-// kept.
-fn kept_of(text: Str, columns: Str, passage: Text) -> Text {
+// Each letter of `text` is printed where the digit below it says. Returns the text that's left.
+fn left_in_columns(text: Str, columns: Str, passage: Text) -> Text {
   characters = List.filled_by(text.size, at => {
     left = Points(6 * Int(columns[at] - '0')) + Points.units(at * 100)
     Character { text: text[at..=at], box: rect(left, 0, left + 6, 10) }
   })
 
-  page = Page { blocks: [Block { characters }], blackouts: [], withhold: [:text(passage)] }
-  withheld = withheld_places(page)
-  page.places().filter(place => not withheld.has(place)).map(place => page.text_at(place)).join("")
+  left_of([Block { characters }], passage)
 }
 
 test "a passage is found in text that's printed twice, a letter or a word at a time" {
-  expect kept_of("Bob,BBoobb..", "012344556677", "Bob") == ",.."
-  expect kept_of("AAnnnnaa", "00112233", "Ann") == "aa"
-  expect kept_of("AlAlBoBoCyCy", "010123234545", "Al Bo Cy") == ""
+  expect left_in_columns("Bob,BBoobb..", "012344556677", "Bob") == ",.."
+  expect left_in_columns("AAnnnnaa", "00112233", "Ann") == "aa"
+  expect left_in_columns("AlAlBoBoCyCy", "010123234545", "Al Bo Cy") == ""
 }
 
 test "a passage is still found if two of its letters share a box" {
-  expect kept_of("Jeff.", "01223", "Jeff") == "."
+  expect left_in_columns("Jeff.", "01223", "Jeff") == "."
 }
 
 test "a passage is found if it's printed twice, and two of its letters share a box" {
-  expect kept_of("Jeff,JJeeffff.", "01223445566667", "Jeff") == ",."
-  expect kept_of("Jeff BBoobb.", "012234455667", "Jeff Bob") == "."
+  expect left_in_columns("Jeff,JJeeffff.", "01223445566667", "Jeff") == ",."
+  expect left_in_columns("Jeff BBoobb.", "012234455667", "Jeff Bob") == "."
 }
 
 test "a bold double letter is found though it's only beside an apostrophe" {
-  expect kept_of("OO''ffff ", "001122223", "O'ff") == " "
+  expect left_in_columns("OO''ffff ", "001122223", "O'ff") == " "
 }
 
 test "one letter that's printed twice needn't be read as a double letter" {
-  expect kept_of("Bob,Boob.", "012345567", "Bob") == ",."
+  expect left_in_columns("Bob,Boob.", "012345567", "Bob") == ",."
 }
 
 test "copies in a later layer of text aren't read as double letters" {
-  expect kept_of("1a2b3" + "1a2b3" + "bbaa", "01234" + "01234" + "3311", "ab") fails BadPassage {
-    index: 0,
-    problem: :not_found,
-  }
+  expect left_in_columns(
+    "1a2b3" + "1a2b3" + "bbaa",
+    "01234" + "01234" + "3311",
+    "ab",
+  ) fails BadPassage { index: 0, problem: :not_found }
 }
 
 test "a double letter is found though each character has a block to itself" {
-  bold = line("Jef").characters.flat_map(c => List.filled(if c.text == "f" { 4 } else { 2 }, c))
-  blocks = bold.map(character => Block { characters: [character] })
-  expect withheld_places(Page { blocks, blackouts: [], withhold: [:text("Jeff")] }).size == 8
+  printings =
+    line("Jef").characters.flat_map(c => List.filled(if c.text == "f" { 4 } else { 2 }, c))
+  blocks = printings.map(character => Block { characters: [character] })
+  expect withheld_places(page_of(blocks, [:text("Jeff")])).size == 8
 }
 
 // A ligature's letters are listed as characters with one box, or else as one character.
@@ -226,7 +224,7 @@ test "words are withheld as a person reads them, however they're printed" (words
   for first in 0..words.size {
     for end in first + 1..=words.size {
       passage = words[first..end].flat_map(word => word.glyphs()).join("")
-      page = Page { blocks, blackouts: [], withhold: [:text(passage)] }
+      page = page_of(blocks, [:text(passage)])
       withheld = withheld_places(page)
       for place in page.places() {
         if first <= place.block < end and page.text_at(place) != " " { expect withheld.has(place) }
@@ -267,7 +265,7 @@ test "a bold name is withheld, and no more, however narrow its letters and whate
   }
 
   passage = name.map(letter => letter.name).join("")
-  page = Page { blocks: [Block { frame, characters }], blackouts: [], withhold: [:text(passage)] }
+  page = page_of([Block { frame, characters }], [:text(passage)])
   withheld = withheld_places(page)
   for place in page.places() { expect withheld.has(place) == (page.text_at(place) != ".") }
 }
@@ -361,7 +359,7 @@ test "what's withheld from overlapping text is what a count of squares says" (ti
 
   frame = Frame { x: 72, y: 300, angle: each(Angle(0), 90) }
   blocks = tiles.map(tile => tile.block(frame))
-  withheld = withheld_places(Page { blocks, blackouts: [], withhold })
+  withheld = withheld_places(page_of(blocks, withhold))
   for block, tile in tiles {
     expect withheld.has(Place { block, index: 0 }) == expected.has(tile)
   }
@@ -385,7 +383,7 @@ test "a list only adds to what the passages withhold, however the text overlaps"
     if tile.is_named { withhold.push(span(at + 1, 1, 1)) }
   }
 
-  page = Page { blocks: tiles.map(tile => tile.block(frame)), blackouts: [], withhold }
+  page = page_of(tiles.map(tile => tile.block(frame)), withhold)
   expect withheld_places(page, search(page, secrets.read(list)).taken)
     .has_all(withheld_places(page))
 }
@@ -409,7 +407,7 @@ test "a second layer is withheld where it's mostly under the secret, at any angl
   }
 
   blocks: List<Block> = [line("To ANN LEE, paid", frame), Block { frame, characters }]
-  withheld = withheld_places(Page { blocks, blackouts: [], withhold: [span(1, 4, 10)] })
+  withheld = withheld_places(page_of(blocks, [span(1, 4, 10)]))
   expect List.filled_by(layer.size, index => withheld.has(Place { block: 1, index })) == expected
   expect withheld.count(place => place.block == 0) == 7
 }

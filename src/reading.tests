@@ -1,6 +1,6 @@
 // Compares the search with a model that uses no Unicode tables.
 import ./page { Block, Character }
-import ./samples { rect }
+import ./samples { page_of, rect }
 
 // `twin` is another way to type a glyph. In `plain`, 2 is an acute accent, and 1 is any other.
 table Glyph      | text: Str  | twin: Str  | plain: Str {
@@ -79,7 +79,7 @@ fn expect_agreement(lines: [Line], passage: [Glyph]) {
     characters: glyphs.map(glyph => Character { text: glyph.text, box: rect(0, 0, 6, 10) }),
   })
 
-  page = Page { blocks, blackouts: [], withhold: [] }
+  page = page_of(blocks)
   found = Query.of(passage.map(glyph => glyph.twin).join("")).map(query => {
     reading = Reading(page, page.places())
     places = reading.matches(query)

@@ -1,6 +1,6 @@
-import ./page { Blackout, Block, Frame, Page, Points, Rect }
+import ./page { Blackout, Block, Frame, Points, Rect }
 import ./proposals { propose }
-import ./samples { line, masked_page, rect }
+import ./samples { line, masked_page, page_of, rect }
 import ./search { Reason }
 import ./survey { survey }
 
@@ -204,7 +204,7 @@ test "a context adds its quote to each kept line, and changes nothing else" (
   is_spared: Bool,
 ) {
   blocks = List.filled_by(rows.size, at => block_of(rows[at], at))
-  places = Page { blocks, blackouts: [], withhold: [] }.places()
+  places = page_of(blocks).places()
   reason: Reason = if is_spared { :spared_by(2) } else { :inside_a_word }
   why = if is_spared { "spared by line 2" } else { "inside a word" }
   var expected = kept_report(blocks, places, reason, none)

@@ -1,6 +1,8 @@
 // Short ways to build the parts of a page, for the other tests.
 import ./masked { Cell, Masked, MaskedBlock }
-import ./page { Blackout, Block, Character, Coordinate, Frame, Points, Rect }
+import ./page {
+  Blackout, Block, Character, Coordinate, Frame, Page, Passage, Place, Points, Rect, Span,
+}
 
 pub fn rect(left: Coordinate, top: Coordinate, right: Coordinate, bottom: Coordinate) -> Rect {
   Rect { left, top, right, bottom }
@@ -15,6 +17,44 @@ pub fn line(text: Str, frame: Frame = Frame {}) -> Block {
   }
 
   Block { frame, characters }
+}
+
+// Lines that are 14 apart.
+pub fn lines(texts: [Str]) -> List<Block> {
+  List.filled_by(texts.size, at => line(texts[at], Frame { x: 72, y: Points(100 + 14 * at) }))
+}
+
+// A line whose characters are each given by their text, and their left and right edges.
+pub fn row(
+  cells: [(Str, Coordinate, Coordinate)],
+  frame: Frame = Frame {},
+  height: Coordinate = 10,
+) -> Block {
+  characters =
+    cells.map(((text, left, right)) => Character { text, box: rect(left, 0, right, height) })
+  Block { frame, characters }
+}
+
+// The whole text as one character, which is as wide as its `line` would be.
+pub fn one_box(text: Str, frame: Frame = Frame {}, height: Coordinate = 10) -> Block {
+  row([(text, 0, Points(6 * text.char_count()))], frame, height)
+}
+
+pub fn span(block: Int, first: Int, last: Int) -> Passage { :span(Span { block, first, last }) }
+
+// A page with no blackouts.
+pub fn page_of(blocks: List<Block>, withhold: List<Passage> = []) -> Page {
+  Page { blocks, blackouts: [], withhold }
+}
+
+// The text of each block, without the withheld characters.
+pub fn text_left(page: Page, withheld: Set<Place> = Set()) -> List<Text> {
+  var left: List<Text> = List.filled(page.blocks.size, "")
+  for place in page.places() {
+    if not withheld.has(place) { left[place.block].add(page.text_at(place)) }
+  }
+
+  left
 }
 
 // A page on which each # is withheld.
@@ -67,4 +107,9 @@ pub fn printed(characters: [Character], shifts: [Shift]) -> List<Character> {
 // The same, but a letter at a time.
 pub fn printed_by_letter(characters: [Character], shifts: [Shift]) -> List<Character> {
   characters.flat_map(character => printed([character], shifts))
+}
+
+// A `line` that has each letter printed twice before the next.
+pub fn bold(text: Str, frame: Frame = Frame {}) -> Block {
+  Block { frame, characters: printed_by_letter(line(text).characters, [(0, 0), (0.3, 0)]) }
 }

@@ -1,23 +1,18 @@
-import ./page { Block, Character, Frame, Passage, Points, Span }
+import ./page { Block, Character, Frame, Passage, Points }
 import ./passages { withheld_places }
-import ./samples { line, rect }
+import ./samples { bold, line, one_box, page_of, rect, row, span, text_left }
 
 // Returns the text that's left in each block, and what the report would say.
 fn outcome(blocks: List<Block>, list: Str, withhold: List<Passage> = []) -> (List<Text>, Listing) {
-  page = Page { blocks, blackouts: [], withhold }
+  page = page_of(blocks, withhold)
   found = search(page, secrets.read(list))
   withheld = withheld_places(page, found.taken)
-  var left: List<Text> = List.filled(blocks.size, "")
-  for place in page.places() {
-    if not withheld.has(place) { left[place.block].add(page.text_at(place)) }
-  }
-
-  (left, found.listing(withheld))
+  (text_left(page, withheld), found.listing(withheld))
 }
 
-fn left_of(text: Str, list: Str) -> Text { outcome([line(text)], list).0[0] }
+fn left_by_list(text: Str, list: Str) -> Text { outcome([line(text)], list).0[0] }
 
-test left_of {
+test left_by_list {
   "Ann's annual, Joann", "Ann"                => "'s annual, Joann"
   "x4412. 94412.00 4412,5 1.4412", "4412"     => "x. 94412.00 4412,5 1.4412"
   "GB29NWBK60161331926819", "60-16-13\n31926" => "GB29NWBK31926819"
@@ -43,31 +38,15 @@ test "what's kept is listed in the page's order, and what's absent in the list's
   }
 }
 
-fn span(first: Int, last: Int) -> Passage { :span(Span { block: 1, first, last }) }
-
 test "an occurrence is listed until the last of its characters is withheld" {
-  expect outcome([line("Leeds")], "Lee", [span(1, 2)]).1.kept == [kept_at(0, 0, 1)]
-  expect outcome([line("Leeds")], "Lee", [span(1, 3)]).1 == Listing { kept: [], absent: [] }
+  expect outcome([line("Leeds")], "Lee", [span(1, 1, 2)]).1.kept == [kept_at(0, 0, 1)]
+  expect outcome([line("Leeds")], "Lee", [span(1, 1, 3)]).1 == Listing { kept: [], absent: [] }
   expect outcome([line("Leeds")], "Lee\nLeeds").1 == Listing { kept: [], absent: [] }
-}
-
-fn one_box(text: Str) -> Block {
-  Block { characters: [Character { text, box: rect(0, 0, 90, 10) }] }
 }
 
 test "a character is listed once for an entry, and goes if any occurrence in it is whole" {
   expect outcome([one_box("Alps also")], "Al").1.kept == [kept_at(0, 0, 1)]
   expect outcome([one_box("Alps, Al")], "Al") == ([""], Listing { kept: [], absent: [] })
-}
-
-// Each letter is printed twice before the next.
-fn bold(text: Str) -> Block {
-  shifted = line(text).characters.flat_map(plain => [Points(0), 0.25].map(shift => Character {
-    ..plain,
-    box: rect(plain.box.left + shift, 0, plain.box.right + shift, 10),
-  }))
-
-  Block { characters: shifted }
 }
 
 test "bold text has the words that it has without its copies" {
@@ -87,11 +66,11 @@ test "a line that's printed twice has each printing listed once" {
 
 test "a phrase spares only what's entirely within a whole occurrence of it" {
   list = "Lee\nAnn Lee\nkeep: Lee Street"
-  expect left_of("Lee, LEE-STREET", list) == ", LEE-STREET"
-  expect left_of("Lee Streets", list) == " Streets"
-  expect left_of("Ann Lee Street", list) == " Street"
-  expect left_of("-500 Club, -500", "-500\nkeep: -500 Club") == "-500 Club, "
-  expect left_of("A-B -5 C, -5", "-5\nkeep: AB 5C") == "A-B -5 C, "
+  expect left_by_list("Lee, LEE-STREET", list) == ", LEE-STREET"
+  expect left_by_list("Lee Streets", list) == " Streets"
+  expect left_by_list("Ann Lee Street", list) == " Street"
+  expect left_by_list("-500 Club, -500", "-500\nkeep: -500 Club") == "-500 Club, "
+  expect left_by_list("A-B -5 C, -5", "-5\nkeep: AB 5C") == "A-B -5 C, "
 }
 
 test "the first phrase that spares an occurrence is named, unless it's inside a word" {
@@ -133,17 +112,16 @@ test "a phrase spares a copy of one of its words" {
 }
 
 test "a phrase spares an entry that takes a ´ after it" {
-  expect left_of("Mr Jose´", "José\nkeep: Mr Jose") == "Mr Jose´"
+  expect left_by_list("Mr Jose´", "José\nkeep: Mr Jose") == "Mr Jose´"
 }
 
 // Each word is printed a letter to a box, and then the other layer has it in one box.
 fn in_turn(words: [(Str, Str)]) -> List<Block> {
   var blocks = List<Block>(), x = Points(0)
   for (word, scanned) in words {
-    box = rect(0, 0, Points(6 * word.size), 10)
-    blocks.push(line(word, Frame { x }))
-    blocks.push(Block { frame: Frame { x }, characters: [Character { text: scanned, box }] })
-    x += box.right + 6
+    width = Points(6 * word.size)
+    blocks.extend([line(word, Frame { x }), row([(scanned, 0, width)], Frame { x })])
+    x += width + 6
   }
 
   blocks
@@ -186,7 +164,7 @@ test "a phrase isn't put together from bold words that are apart, or cut short b
   blocks: List<Block> = [
     bold("Lee"),
     line("lives at", Frame { y: 14 }),
-    Block { ..bold("Street"), frame: Frame { y: 28 } },
+    bold("Street", Frame { y: 28 }),
   ]
   expect outcome(blocks, list).0[0] == ""
   expect outcome([line("X", Frame { x: 60 }), line("Lee Streets")], list).0[1] == " Streets"
@@ -329,7 +307,7 @@ test "a list withholds and reports what the model does" (
     lines.push((plain_query(glyphs), stretch.is_phrase))
   }
 
-  page = Page { blocks: [Block { frame, characters }], blackouts: [], withhold: [] }
+  page = page_of([Block { frame, characters }])
   found = search(page, secrets.read(list))
   withheld = withheld_places(page, found.taken)
   expect (Set.of(withheld.map(place => Int(place.index))), found.listing(withheld))

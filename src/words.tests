@@ -1,10 +1,10 @@
-import ./page { Block, Character, Coordinate, Frame }
-import ./samples { line, rect }
+import ./page { Block, Coordinate, Frame }
+import ./samples { line, page_of, row, text_left }
 
 // Returns the page's spelling, with a space wherever no word runs on.
 fn words_in(blocks: List<Block>) -> Text {
-  page = Page { blocks, blackouts: [], withhold: [] }
-  text = page.places().map(place => page.text_at(place)).join("")
+  page = page_of(blocks)
+  text = text_left(page).join("")
   spelled = spelling(text, keeps_dashes: true) else []
   words = Words(page, Set.of(page.places()))
   expect words.with_dashes.size == spelled.size
@@ -18,16 +18,6 @@ fn words_in(blocks: List<Block>) -> Text {
   }
 
   output
-}
-
-// Each character is given by its text, and its left and right edges.
-fn row(cells: [(Str, Coordinate, Coordinate)]) -> Block {
-  Block {
-    characters: cells.map(((text, left, right)) => Character {
-      text,
-      box: rect(left, 0, right, 10),
-    }),
-  }
 }
 
 // It makes no difference whether the text is one character or many.
