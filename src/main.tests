@@ -61,6 +61,46 @@ test "a page whose blackouts fall short is still cleaned, and ends the run with 
   })
 }
 
+test "a seam over turned text and a see-through blackout are both reported" with scenarios {
+  original = Page {
+    blocks: [
+      line("PIN 9911, due", Frame { x: 300, y: 100, angle: 90 }),
+      line("Ref 4412", Frame { x: 72, y: 200 }),
+    ],
+    blackouts: [
+      Blackout { box: rect(290, 124, 300, 135) },
+      Blackout { box: rect(290, 135.6, 300, 151) },
+      Blackout { box: rect(96, 200, 120, 210), opacity: 0.9 },
+    ],
+    withhold: [:text("9911"), :text("4412")],
+  }
+
+  report = """
+    FAIL
+    Withheld characters: 8 (3 covered, 5 exposed)
+    Innocent characters obscured: 1
+    Proposed rectangles: 2 (1 flagged)
+
+    Withheld but exposed (removed from the cleaned page):
+      block 1, character 6: 10% shows, within x 290 to 300, y 135 to 135.6
+      block 2, characters 5-8: all shows through a blackout that isn't opaque
+
+    Covered but still present underneath (removed from the cleaned page):
+      block 1, character 5
+      block 1, characters 7-8
+
+    Innocent but obscured (kept in the cleaned page):
+      block 1, character 9: "," is 50% hidden
+
+    Proposed rectangles:
+      block 1, characters 5-8: box [24, 0, 48, 10] in frame x 300, y 100, angle 90
+        FLAGGED: meets the edge of "," at block 1, character 9
+      block 2, characters 5-8: box [24, 0, 48, 10] in frame x 72, y 200, angle 0
+
+    """
+  with_page("", () => { expect released(original, report) == ["PIN , due", "Ref "] })
+}
+
 test "a proposal is flagged in the report, and isn't in the cleaned page" with scenarios {
   with_page(letter("An").encode(), () => {
     expect run_command(command).stdout.contains(

@@ -113,3 +113,15 @@ pub fn printed_by_letter(characters: [Character], shifts: [Shift]) -> List<Chara
 pub fn bold(text: Str, frame: Frame = Frame {}) -> Block {
   Block { frame, characters: printed_by_letter(line(text).characters, [(0, 0), (0.3, 0)]) }
 }
+
+// Each word is printed a letter to a box, and then another layer has its own reading in one box.
+pub fn in_turn(words: [(Str, Str)], start: Frame = Frame {}) -> List<Block> {
+  var blocks = List<Block>(), frame = start
+  for (word, scanned) in words {
+    width = Points(6 * word.size)
+    blocks.extend([line(word, frame), row([(scanned, 0, width)], frame)])
+    frame.x += width + 6
+  }
+
+  blocks
+}

@@ -1,6 +1,6 @@
 import ./page { Block, Character, Frame, Passage, Points }
 import ./passages { withheld_places }
-import ./samples { bold, line, one_box, page_of, rect, row, span, text_left }
+import ./samples { bold, in_turn, line, one_box, page_of, rect, span, text_left }
 
 // Returns the text that's left in each block, and what the report would say.
 fn outcome(blocks: List<Block>, list: Str, withhold: List<Passage> = []) -> (List<Text>, Listing) {
@@ -113,18 +113,6 @@ test "a phrase spares a copy of one of its words" {
 
 test "a phrase spares an entry that takes a ´ after it" {
   expect left_by_list("Mr Jose´", "José\nkeep: Mr Jose") == "Mr Jose´"
-}
-
-// Each word is printed a letter to a box, and then the other layer has it in one box.
-fn in_turn(words: [(Str, Str)]) -> List<Block> {
-  var blocks = List<Block>(), x = Points(0)
-  for (word, scanned) in words {
-    width = Points(6 * word.size)
-    blocks.extend([line(word, Frame { x }), row([(scanned, 0, width)], Frame { x })])
-    x += width + 6
-  }
-
-  blocks
 }
 
 test "a phrase spares its entry in two layers that take turns, if both spell it" {

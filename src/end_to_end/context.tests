@@ -1,8 +1,8 @@
 // Whole runs with --context.
 import server/scenarios { read_file, run_command, write_file }
-import /src/main { command, list_command, refusal, released, with_list }
+import /src/main { cleaned_page, command, list_command, refusal, released, with_list }
 import /src/page { Blackout, Character, Page }
-import /src/samples { line, lines, page_of, rect }
+import /src/samples { line, lines, page_of, rect, text_left }
 
 // Checks the report, and that the context has no effect on the exit code or the cleaned page.
 fn check_context(original: Page, context: Int, report: Str) {
@@ -129,6 +129,37 @@ test "a context adds nothing if nothing is kept" with scenarios {
 
     """
   with_list("Ann\n", () => check_context(original, 20, report))
+}
+
+test "a quote may begin in the middle of a withheld name" with scenarios {
+  original = Page {
+    blocks: lines(["Bob Roy, Leeds"]),
+    blackouts: [Blackout { box: rect(72, 100, 114, 110) }],
+    withhold: [],
+  }
+
+  report = """
+    PASS
+    Withheld characters: 7 (7 covered, 0 exposed)
+    Innocent characters obscured: 0
+    Proposed rectangles: 1 (1 flagged)
+    Listed but kept: 1
+
+    Covered but still present underneath (removed from the cleaned page):
+      block 1, characters 1-7
+
+    Proposed rectangles:
+      block 1, characters 1-7: box [0, 0, 42, 10] in frame x 72, y 100, angle 0
+        FLAGGED: meets the edge of "," at block 1, character 8
+
+    Listed but kept (check each):
+      block 1, character 10: line 2, inside a word: "█████, Leeds"
+
+    """
+  with_list("Bob Roy\nLee\n", () => {
+    check_context(original, 7, report)
+    expect text_left(cleaned_page()) == [", Leeds"]
+  })
 }
 
 test "a quote shows nothing that's withheld, for whatever reason" with scenarios {

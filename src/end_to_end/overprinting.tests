@@ -3,7 +3,8 @@ import server/scenarios
 import /src/main { list_command, released, with_list, with_page }
 import /src/page { Blackout, Block, Character, Frame, Page, Points }
 import /src/samples {
-  Shift, bold, helvetica, line, one_box, page_of, printed, printed_by_letter, rect, row, span,
+  Shift, bold, helvetica, in_turn, line, one_box, page_of, printed, printed_by_letter, rect, row,
+  span,
 }
 
 // Copies.
@@ -130,6 +131,31 @@ test "an embossed name is withheld though its middle printing is last" with scen
   })
 }
 
+test "a bold name is withheld though two of its letters share a box" with scenarios {
+  frame = Frame { x: 72, y: 100 }
+  jef = bold("Jef").characters
+  original = Page {
+    blocks: [Block { frame, characters: jef + jef[4..] }, line("paid", Frame { x: 96, y: 100 })],
+    blackouts: [Blackout { box: rect(71, 99, 91, 111) }],
+    withhold: [:text("Jeff")],
+  }
+
+  report = """
+    PASS
+    Withheld characters: 8 (8 covered, 0 exposed)
+    Innocent characters obscured: 0
+    Proposed rectangles: 1 (0 flagged)
+
+    Covered but still present underneath (removed from the cleaned page):
+      block 1, characters 1-8
+
+    Proposed rectangles:
+      block 1, characters 1-8: box [0, 0, 18.3, 10] in frame x 72, y 100, angle 0
+
+    """
+  with_page("", () => { expect released(original, report) == ["", "paid"] })
+}
+
 // Layers.
 
 test "a scan's second text layer is withheld, though it reads differently" with scenarios {
@@ -223,11 +249,8 @@ test "a bold secret is withheld though another layer is listed before it" with s
 }
 
 test "a number is withheld though its two layers take turns by word" with scenarios {
-  var blocks = List<Block>()
-  for at, word in ["Card", "4412", "5678", "9012", "paid"] {
-    frame = Frame { x: Points(72 + 30 * at), y: 100 }
-    blocks.extend([line(word, frame), one_box(word, frame)])
-  }
+  words = ["Card", "4412", "5678", "9012", "paid"]
+  blocks = in_turn(words.map(word => (word, word)), Frame { x: 72, y: 100 })
 
   report = """
     FAIL
@@ -303,4 +326,69 @@ test "passages are withheld though two layers take turns by letter or by line" w
 
     """
   with_page("", () => { expect released(original, report).join("") == "Dear Sir" })
+}
+
+// Phrases to spare.
+
+test "a phrase spares its own words in both layers, but not the other layer's secret"
+    with scenarios {
+  original = page_of(
+    in_turn([("Old", "Old"), ("Lee", "Lee"), ("Street", "Street")], Frame { x: 72, y: 100 })
+      + in_turn([("Old", "Mrs"), ("Oak", "Ann"), ("Street", "paid")], Frame { x: 72, y: 114 })
+  )
+
+  report = """
+    FAIL
+    Withheld characters: 4 (0 covered, 4 exposed)
+    Innocent characters obscured: 0
+    Proposed rectangles: 2 (0 flagged)
+    Listed but kept: 2
+
+    Withheld but exposed (removed from the cleaned page):
+      block 9, characters 1-3: all shows, with no blackout
+      block 10, character 1: all shows, with no blackout
+
+    Proposed rectangles:
+      block 9, characters 1-3: box [0, 0, 18, 10] in frame x 96, y 114, angle 0
+      block 10, character 1: box [0, 0, 18, 10] in frame x 96, y 114, angle 0
+
+    Listed but kept (check each):
+      block 3, character 1: line 1, spared by line 3
+      block 4, character 1: line 1, spared by line 3
+
+    """
+  with_list("Lee\nAnn\nkeep: Old Lee Street\nkeep: Old Oak Street\n", () => {
+    expect released(original, report, list_command)
+      == ["Old", "Old", "Lee", "Lee", "Street", "Street", "Old", "Mrs", "", "", "Street", "paid"]
+  })
+}
+
+test "bold words that are apart make no phrase, and a stamp cuts no word short" with scenarios {
+  original = page_of([
+    bold("Lee", Frame { x: 72, y: 100 }),
+    line("annual", Frame { x: 72, y: 114 }),
+    bold("Street", Frame { x: 72, y: 128 }),
+    line("XXX", Frame { x: 90, y: 114 }),
+  ])
+
+  report = """
+    FAIL
+    Withheld characters: 6 (0 covered, 6 exposed)
+    Innocent characters obscured: 0
+    Proposed rectangles: 1 (0 flagged)
+    Listed but kept: 1
+
+    Withheld but exposed (removed from the cleaned page):
+      block 1, characters 1-6: all shows, with no blackout
+
+    Proposed rectangles:
+      block 1, characters 1-6: box [0, 0, 18.3, 10] in frame x 72, y 100, angle 0
+
+    Listed but kept (check each):
+      block 2, character 1: line 2, inside a word
+
+    """
+  with_list("Lee\nAnn\nkeep: Lee Street\n", () => {
+    expect released(original, report, list_command) == ["", "annual", "SSttrreeeett", "XXX"]
+  })
 }

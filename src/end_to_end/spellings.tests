@@ -37,6 +37,36 @@ test "a name is withheld without its accents, or with them listed first" with sc
   })
 }
 
+test "a passage and an entry both take an accent that follows, but not an apostrophe"
+    with scenarios {
+  blocks = lines(["Jose´ paid", "Ann´s fee", "Zoe¨ paid"])
+  left: List<Text> = [" paid", "´s fee", " paid"]
+  report = """
+    FAIL
+    Withheld characters: 12 (0 covered, 12 exposed)
+    Innocent characters obscured: 0
+    Proposed rectangles: 3 (1 flagged)
+
+    Withheld but exposed (removed from the cleaned page):
+      block 1, characters 1-5: all shows, with no blackout
+      block 2, characters 1-3: all shows, with no blackout
+      block 3, characters 1-4: all shows, with no blackout
+
+    Proposed rectangles:
+      block 1, characters 1-5: box [0, 0, 30, 10] in frame x 72, y 100, angle 0
+      block 2, characters 1-3: box [0, 0, 18, 10] in frame x 72, y 114, angle 0
+        FLAGGED: meets the edge of "´" at block 2, character 4
+      block 3, characters 1-4: box [0, 0, 24, 10] in frame x 72, y 128, angle 0
+
+    """
+  with_list("José\nAnn\nZoe\n", () => {
+    expect released(page_of(blocks, [:text("José"), :text("Ann"), :text("Zoe")]), report) == left
+
+    with_count = report.replace("flagged)\n", "flagged)\nListed but kept: 0\n")
+    expect released(page_of(blocks), with_count, list_command) == left
+  })
+}
+
 test "a name is withheld with any apostrophe, or none" with scenarios {
   original = Page {
     blocks: lines(["O´Brien", "OBRIEN", "' O′Brien '"]),
@@ -105,5 +135,26 @@ test "a name is found though it's typed on a form's underscores" with scenarios 
     """
   with_list("Bob Roy\nAnn\n", () => {
     expect released(original, report, list_command) == ["____", ".pdf", "_fee"]
+  })
+}
+
+test "a dash that follows an entry's first underscore has to be on the page" with scenarios {
+  original = page_of(lines(["Fee _500 or -500"]))
+  report = """
+    FAIL
+    Withheld characters: 4 (0 covered, 4 exposed)
+    Innocent characters obscured: 0
+    Proposed rectangles: 1 (0 flagged)
+    Listed but kept: 0
+
+    Withheld but exposed (removed from the cleaned page):
+      block 1, characters 13-16: all shows, with no blackout
+
+    Proposed rectangles:
+      block 1, characters 13-16: box [72, 0, 96, 10] in frame x 72, y 100, angle 0
+
+    """
+  with_list("_-500\n", () => {
+    expect released(original, report, list_command) == ["Fee _500 or "]
   })
 }
