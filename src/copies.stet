@@ -4,13 +4,7 @@ import graph { UnionFind }
 import ./nearby { Entry, Index }
 import ./page { Page, Place }
 import ./region { Region }
-import ./shape { Shape }
-
-pub fn shape_at(page: Page, place: Place) -> Shape? {
-  content = try page.blocks.get(place.block)
-  character = try content.characters.get(place.index)
-  Shape(content.frame, character.box)
-}
+import ./shape { Shape, shape_at }
 
 // The area that the shapes share, if that's more than half of each, or their centers are close. A
 // narrow letter is shifted as far as a wide one, which may be most of its width.
@@ -28,9 +22,7 @@ pub spec fn is_copy(page: Page, original: Place, other: Place) -> Bool {
   page.has(original)
     and page.has(other)
     and page.text_at(original) == page.text_at(other)
-    and shape_at(page, original) is some(a)
-    and shape_at(page, other) is some(b)
-    and common_spot(a, b) is not none
+    and common_spot(shape_at(page, original), shape_at(page, other)) is not none
 }
 
 pub spec fn has_its_copies(page: Page, places: Set<Place>) -> Bool {
@@ -41,18 +33,12 @@ pub spec fn has_its_copies(page: Page, places: Set<Place>) -> Bool {
   }
 }
 
-data Printing { place: Place, shape: Shape }
-
-fn Printing.new(page: Page, place: Place) -> Printing {
-  Printing { place, shape: shape_at(page, place) else panic("the place is on the page") }
-}
-
 pub spec fn is_index_of(index: Index, page: Page) -> Bool {
   opaque
 
   every place: Place {
-    if shape_at(page, place) is some(shape) {
-      index.entries.has(Entry { place, bounds: shape.bounds })
+    if page.has(place) {
+      index.entries.has(Entry { place, bounds: shape_at(page, place).bounds })
     }
   }
 }
@@ -60,7 +46,7 @@ pub spec fn is_index_of(index: Index, page: Page) -> Bool {
 pub fn index_of(page: Page) -> Index {
   claim is_index_of(result, page)
 
-  Index(page.places().map(place => Entry { place, bounds: Printing(page, place).shape.bounds }))
+  Index(page.places().map(place => Entry { place, bounds: shape_at(page, place).bounds }))
 }
 
 // The copies of a character that aren't withheld yet.
@@ -71,7 +57,7 @@ fn new_copies(page: Page, index: Index, original: Place, withheld: Set<Place>) -
     if is_copy(page, original, other) { withheld.has(other) or result.has(other) }
   }
 
-  shape = Printing(page, original).shape
+  shape = shape_at(page, original)
   var found = List<Place>()
   near = index.near(shape.bounds)
   prove every other: Place {
@@ -85,7 +71,7 @@ fn new_copies(page: Page, index: Index, original: Place, withheld: Set<Place>) -
 
     if withheld.has(other) or page.text_at(other) != page.text_at(original) { continue }
 
-    is_same = common_spot(shape, Printing(page, other).shape) is not none
+    is_same = common_spot(shape, shape_at(page, other)) is not none
     prove is_same == is_copy(page, original, other)
     if is_same { found.push(other) }
   }
@@ -148,7 +134,7 @@ pub fn repeats(page: Page) -> Repeats {
   var copy_of = Map<Place, Place>(), first_of = Map<Place, Place>()
   for _, places in page.places().group_by(place => page.text_at(place)) {
     // Going down the page, each printing is only compared with those that are level with it.
-    var shapes = List.filled_by(places.size, at => (at, Printing(page, places[at]).shape))
+    var shapes = List.filled_by(places.size, at => (at, shape_at(page, places[at])))
     shapes.sort_by_int(((_, shape)) => shape.bounds.top)
 
     var stacks = UnionFind()

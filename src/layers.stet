@@ -1,12 +1,11 @@
 // A scan's second text layer may have other case, misread letters, or a whole word in one box. So
 // it's found by where it lies, and not by what it says.
 import random
-import ./copies { shape_at }
 import ./coverage { remainder }
 import ./nearby { Index }
 import ./page { Page, Place }
 import ./region { Region }
-import ./shape { Shape }
+import ./shape { Shape, shape_at }
 
 // Areas in a turned frame are rounded, which mustn't make just half seem like more.
 const half = 0.4999999999
@@ -52,20 +51,17 @@ fn is_mostly_within(character: Shape, over: [Place], shapes: Map<Place, Shape>) 
 }
 
 spec fn is_low_enough(page: Page, over: Place, place: Place) -> Bool {
-  shape_at(page, over) is some(upper)
-    and shape_at(page, place) is some(lower)
-    and upper.height() <= 2 * lower.height()
+  page.has(over)
+    and page.has(place)
+    and shape_at(page, over).height() <= 2 * shape_at(page, place).height()
 }
 
 fn shapes_at(page: Page, places: Set<Place>) -> Map<Place, Shape> {
   claim every place in places { result.has(place) }
-  claim every place, shape in result { identical(shape_at(page, place), shape) }
+  claim every place, shape in result { page.has(place) and identical(shape_at(page, place), shape) }
 
   var shapes = Map<Place, Shape>()
-  for place in places {
-    shapes[place] = shape_at(page, place) else panic("it's on the page")
-  }
-
+  for place in places { shapes[place] = shape_at(page, place) }
   shapes
 }
 
@@ -85,7 +81,7 @@ pub fn beneath(page: Page, index: Index, listed: Set<Place>) -> Set<Place> {
     near = listed_index.near(entry.bounds)
     if near.is_empty() { continue }
 
-    character = shape_at(page, entry.place) else panic("it's on the page")
+    character = shape_at(page, entry.place)
     over = near.filter(place => shapes[place].height() <= 2 * character.height())
     if is_mostly_within(character, over, shapes) {
       prove listed.has(over[0]) and is_low_enough(page, over[0], entry.place)

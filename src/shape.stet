@@ -1,5 +1,5 @@
 // Rectangles as they lie on the page, at any angle.
-import ./page { Angle, Coordinate, Degrees, Frame, Rect }
+import ./page { Angle, Coordinate, Degrees, Frame, Page, Place, Rect }
 import ./region { Component, Point, Region, Side }
 
 // The length of a Direction.
@@ -127,6 +127,12 @@ pub fn Shape.new(frame: Frame, box: Rect) -> Shape {
   }
 
   Shape { frame, box, outline: edge, bounds }
+}
+
+// The shape of the character at this place, which has to be on the page.
+pub fn shape_at(page: Page, place: Place) -> Shape {
+  block = page.blocks[place.block]
+  Shape(block.frame, block.characters[place.index].box)
 }
 
 // The box's own height in units, however it's turned.

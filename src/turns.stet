@@ -1,34 +1,29 @@
 // A scan's two text layers may take turns in the listing, so that each is in the middle of the
 // other's words. This works out which characters to leave out, to read one layer by itself.
-import ./copies { shape_at }
 import ./nearby { Entry, Index, by_position }
 import ./page { Page, Place }
-import ./shape { Shape }
+import ./shape { shape_at }
 import ./spelling { spelling }
 
 // The characters that have something to match. The others, such as spaces and a form's
 // underscores, say nothing about layers.
 pub type Letters { pub readonly places: List<Place>, centers: Index }
 
-fn shape_of(page: Page, place: Place) -> Shape {
-  shape_at(page, place) else panic("the place is on the page")
-}
-
 pub fn Letters.new(page: Page) -> Letters {
   places =
     page.places().filter(place => spelling(page.text_at(place), keeps_dashes: true) is not none)
-  entries = places.map(place => Entry { place, bounds: shape_of(page, place).around_center() })
+  entries = places.map(place => Entry { place, bounds: shape_at(page, place).around_center() })
   Letters { places, centers: Index(by_position(entries)) }
 }
 
 // The others whose centers are inside this one's box. A watermark isn't a layer of the text that
 // it's over, so neither may be over twice as high as the other.
 fn Letters.within(self, page: Page, place: Place) -> List<Place> {
-  shape = shape_of(page, place)
+  shape = shape_at(page, place)
   @centers.near(shape.bounds).filter(other => {
     if other == place { return false }
 
-    inner = shape_of(page, other)
+    inner = shape_at(page, other)
     max(shape.height(), inner.height()) <= 2 * min(shape.height(), inner.height())
       and shape.has_center_of(inner)
   })
@@ -76,7 +71,7 @@ pub fn Letters.with_blanks(self, page: Page, take omitted: Set<Place>) -> Set<Pl
     } else {
       last_read is some(last)
         and (Place { ..last, index: last.index + 1 } == place
-          or shape_of(page, last).leads_into(shape_of(page, place)))
+          or shape_at(page, last).leads_into(shape_at(page, place)))
     }
 
     if is_read { last_read = place } else { omitted.add(place) }

@@ -1,8 +1,8 @@
 // Works out where a word runs on, from what the characters are and how close together they lie.
 import unicode
-import ./copies { shape_at }
 import ./page { Page, Place }
 import ./reading { Query }
+import ./shape { shape_at }
 import ./spelling { is_accent, spelling }
 
 type Kind = cased | digit | separator | accent | other
@@ -37,11 +37,7 @@ fn signs_of(page: Page) -> List<Sign> {
 }
 
 fn is_joined(page: Page, first: Place, next: Place) -> Bool {
-  if first == next { return true }
-
-  (some(a), some(b)) =
-    (shape_at(page, first), shape_at(page, next)) else panic("they're on the page")
-  a.leads_into(b)
+  first == next or shape_at(page, first).leads_into(shape_at(page, next))
 }
 
 // A sign that isn't an accent, and whether it's close enough to the one before to share a word.
