@@ -18,6 +18,16 @@ pub fn Query.of(passage: Str) -> Query? {
   Query { letters, keeps_dashes, takes_acute_sign: ends_with_acute(passage) }
 }
 
+// Something that's worked out for the text both with its dashes and without them, since a query may
+// need either.
+pub data ByDashes<T> { with_dashes: T, without_dashes: T }
+
+pub fn ByDashes.for_query(self, query: Query) -> read T {
+  from self
+
+  if query.keeps_dashes { @with_dashes } else { @without_dashes }
+}
+
 // A character, and the accents that follow it as characters of their own. They're withheld
 // together.
 pub data Cluster { places: List<Place>, text: Text }
@@ -92,9 +102,9 @@ spec fn Spelled.is_among(self, at: Int, start: Int, end: Int) -> Bool {
   0 <= at < @starts.size - 1 and @starts[at] < end and start < @starts[at + 1]
 }
 
-// The cluster is in an occurrence that starts before `limit`.
-spec fn Spelled.is_found_before(self, limit: Int, at: Int, wanted: [Char]) -> Bool {
-  any start in 0..limit {
+// The cluster is in some occurrence of these letters.
+spec fn Spelled.is_found(self, at: Int, wanted: [Char]) -> Bool {
+  any start in 0..@letters.size {
     @occurs_at(wanted, start) and @is_among(at, start, start + wanted.size)
   }
 }
@@ -109,34 +119,6 @@ fn Spelled.starts_of(self, wanted: [Char]) -> List<Size> {
     // Most starts are ruled out more quickly by their first letter.
     if @letters[start] != wanted[0] { continue }
     if @letters[start..start + wanted.size] == wanted { found.push(start) }
-  }
-
-  found
-}
-
-// Returns the positions of the clusters in every occurrence.
-fn Spelled.occurrences(self, wanted: [Char]) -> Set<Int> {
-  proved require @is_in_order() and wanted.size > 0
-  claim every at: Int {
-    result.has(at) == @is_found_before(@letters.size, at, wanted)
-  }
-
-  var found = Set<Int>()
-  starts = @starts_of(wanted)
-  for index, start in starts {
-    invariant every at: Int {
-      found.has(at) == any done in starts[..index] { @is_among(at, done, done + wanted.size) }
-    }
-
-    (first, end) = @clusters_among(start, start + wanted.size)
-    spec before = found
-    for at in first..end {
-      invariant every other: Int {
-        found.has(other) == (before.has(other) or first <= other < at)
-      }
-
-      found.add(at)
-    }
   }
 
   found
@@ -159,35 +141,99 @@ pub type Scope = full_text | layer | overlaps
 pub type Reading {
   pub readonly clusters: List<Cluster>,
   pub readonly scope: Scope,
-  with_dashes: Spelled,
-  without_dashes: Spelled,
+  spelled: ByDashes<Spelled>,
 }
-  claim @with_dashes.spells(@clusters, true) and @without_dashes.spells(@clusters, false)
+  claim @spelled.with_dashes.spells(@clusters, true)
+  claim @spelled.without_dashes.spells(@clusters, false)
 
 // Reads the characters at these places.
 pub fn Reading.new(page: Page, places: [Place], scope: Scope = :full_text) -> Reading {
   claim are_clusters_of(result.clusters, page, places)
 
   clusters = cluster(page, places)
-  Reading {
+  spelled = ByDashes {
     with_dashes: Spelled(clusters, keeps_dashes: true),
     without_dashes: Spelled(clusters, keeps_dashes: false),
-    clusters,
-    scope,
   }
+
+  Reading { clusters, scope, spelled }
 }
 
+// The claims make this choice for themselves, so that they check the one in `for_query`.
+spec fn Reading.spelled_for(self, query: Query) -> Spelled {
+  if query.keeps_dashes { @spelled.with_dashes } else { @spelled.without_dashes }
+}
+
+// The character is part of some occurrence of the query.
 pub spec fn Reading.finds(self, query: Query, place: Place) -> Bool {
   opaque
 
-  spelled = if query.keeps_dashes { @with_dashes } else { @without_dashes }
+  spelled = @spelled_for(query)
   any at, cluster in @clusters {
     cluster.places.has(place)
-      and (spelled.is_found_before(spelled.letters.size, at, query.letters)
+      and (spelled.is_found(at, query.letters)
         or (query.takes_acute_sign
           and cluster.text.starts_with(acute_sign)
-          and spelled.is_found_before(spelled.letters.size, at - 1, query.letters)))
+          and spelled.is_found(at - 1, query.letters)))
   }
+}
+
+// An occurrence's first letter in the spelling, and the range of clusters that it takes.
+pub data Occurrence { start: Size, first: Size, end: Size }
+
+// The query is spelled at the occurrence's start, which takes those letters' clusters and any ´.
+pub spec fn Reading.occurs(self, query: Query, one: Occurrence) -> Bool {
+  opaque
+
+  spelled = @spelled_for(query)
+  after = one.start + query.letters.size
+  spelled.occurs_at(query.letters, one.start)
+    and one.first < one.end <= @clusters.size
+    and every at, cluster in @clusters {
+      (one.first <= at < one.end)
+        == (spelled.is_among(at, one.start, after)
+          or (query.takes_acute_sign
+            and cluster.text.starts_with(acute_sign)
+            and spelled.is_among(at - 1, one.start, after)))
+    }
+}
+
+pub spec fn Reading.holds(self, one: Occurrence, place: Place) -> Bool {
+  any at, cluster in @clusters { one.first <= at < one.end and cluster.places.has(place) }
+}
+
+fn Reading.occurrence_at(self, query: Query, start: Size) -> Occurrence {
+  proved require @spelled_for(query).occurs_at(query.letters, start)
+  claim result.start == start and @occurs(query, result)
+  claim every other: Occurrence {
+    if other.start == start and @occurs(query, other) { other == result }
+  }
+
+  (first, end) = @spelled.for_query(query).clusters_among(start, start + query.letters.size)
+  has_sign = query.takes_acute_sign
+    and @clusters.get(end) is some(next)
+    and next.text.starts_with(acute_sign)
+  Occurrence { start, first, end: if has_sign { end + 1 } else { end } }
+}
+
+// Returns every occurrence, in order. They may overlap.
+pub fn Reading.occurrences(self, query: Query) -> List<Occurrence> {
+  claim every one: Occurrence { result.has(one) == @occurs(query, one) }
+  claim every one in result { one.first < one.end <= @clusters.size }
+  claim every place: Place {
+    @finds(query, place) == any one in result { @holds(one, place) }
+  }
+
+  starts = @spelled.for_query(query).starts_of(query.letters)
+  var found = List<Occurrence>()
+  for start in starts { found.push(@occurrence_at(query, start)) }
+  found
+}
+
+pub fn Reading.places_of(self, one: Occurrence) -> List<Place> {
+  claim every place: Place { result.has(place) == @holds(one, place) }
+
+  @clusters[one.first..one.end].flat_map(cluster => cluster.places)
 }
 
 fn places_in(clusters: [Cluster], chosen: Set<Int>) -> Set<Place> {
@@ -210,93 +256,15 @@ fn places_in(clusters: [Cluster], chosen: Set<Int>) -> Set<Place> {
   found
 }
 
-// Adds each ´ that comes right after a chosen cluster.
-fn with_acute_signs(clusters: [Cluster], chosen: Set<Int>) -> Set<Int> {
-  claim every at, cluster in clusters {
-    result.has(at)
-      == (chosen.has(at) or (chosen.has(at - 1) and cluster.text.starts_with(acute_sign)))
-  }
-
-  var found = chosen
-  for at, cluster in clusters {
-    if cluster.text.starts_with(acute_sign) and chosen.has(at - 1) { found.add(at) }
-  }
-
-  found
-}
-
 // Returns the characters of every occurrence, with all that's ignored inside it.
 pub fn Reading.matches(self, query: Query) -> Set<Place> {
   claim every place: Place { result.has(place) == @finds(query, place) }
 
-  spelled = if query.keeps_dashes { @with_dashes } else { @without_dashes }
-  chosen = spelled.occurrences(query.letters)
-  places_in(
-    @clusters,
-    if query.takes_acute_sign { with_acute_signs(@clusters, chosen) } else { chosen },
-  )
-}
-
-// An occurrence's first letter in the spelling, and the range of clusters that it takes.
-pub data Occurrence { start: Size, first: Size, end: Size }
-
-// The query is spelled at the occurrence's start, which takes those letters' clusters and any ´.
-pub spec fn Reading.occurs(self, query: Query, one: Occurrence) -> Bool {
-  opaque
-
-  spelled = if query.keeps_dashes { @with_dashes } else { @without_dashes }
-  after = one.start + query.letters.size
-  spelled.occurs_at(query.letters, one.start)
-    and one.first < one.end <= @clusters.size
-    and every at, cluster in @clusters {
-      (one.first <= at < one.end)
-        == (spelled.is_among(at, one.start, after)
-          or (query.takes_acute_sign
-            and cluster.text.starts_with(acute_sign)
-            and spelled.is_among(at - 1, one.start, after)))
-    }
-}
-
-pub spec fn Reading.holds(self, one: Occurrence, place: Place) -> Bool {
-  any at, cluster in @clusters { one.first <= at < one.end and cluster.places.has(place) }
-}
-
-fn Reading.occurrence_at(self, query: Query, start: Size) -> Occurrence {
-  proved require if query.keeps_dashes {
-    @with_dashes.occurs_at(query.letters, start)
-  } else {
-    @without_dashes.occurs_at(query.letters, start)
+  // Occurrences may overlap a great deal, so each cluster's places are only added once.
+  var chosen = Set<Int>()
+  for one in @occurrences(query) {
+    for at in one.first..one.end { chosen.add(at) }
   }
 
-  claim result.start == start and @occurs(query, result)
-  claim every other: Occurrence {
-    if other.start == start and @occurs(query, other) { other == result }
-  }
-
-  spelled = if query.keeps_dashes { @with_dashes } else { @without_dashes }
-  (first, end) = spelled.clusters_among(start, start + query.letters.size)
-  has_sign = query.takes_acute_sign
-    and @clusters.get(end) is some(next)
-    and next.text.starts_with(acute_sign)
-  Occurrence { start, first, end: if has_sign { end + 1 } else { end } }
-}
-
-// The same as `matches`, but one occurrence at a time.
-pub fn Reading.occurrences(self, query: Query) -> List<Occurrence> {
-  claim every one: Occurrence { result.has(one) == @occurs(query, one) }
-  claim every one in result { one.first < one.end <= @clusters.size }
-  claim every place: Place {
-    @finds(query, place) == any one in result { @holds(one, place) }
-  }
-
-  spelled = if query.keeps_dashes { @with_dashes } else { @without_dashes }
-  var found = List<Occurrence>()
-  for start in spelled.starts_of(query.letters) { found.push(@occurrence_at(query, start)) }
-  found
-}
-
-pub fn Reading.places_of(self, one: Occurrence) -> List<Place> {
-  claim every place: Place { result.has(place) == @holds(one, place) }
-
-  @clusters[one.first..one.end].flat_map(cluster => cluster.places)
+  places_in(@clusters, chosen)
 }

@@ -1,7 +1,7 @@
 // Works out where a word runs on, from what the characters are and how close together they lie.
 import unicode
 import ./page { Page, Place }
-import ./reading { Query }
+import ./reading { ByDashes, Query }
 import ./shape { shape_at }
 import ./spelling { is_accent, spelling }
 
@@ -87,7 +87,7 @@ fn runs_into(links: [Link], at: Int) -> Bool {
 data Letter { position: Size, runs_in: Bool, runs_out: Bool }
 
 // These line up with the letters that a reading of the same characters searches.
-pub type Words { with_dashes: List<Letter>, without_dashes: List<Letter> }
+pub type Words { letters: ByDashes<List<Letter>> }
 
 // Reads the characters at these places, in the page's order.
 pub fn Words.new(page: Page, places: Set<Place>) -> Words {
@@ -101,7 +101,7 @@ pub fn Words.new(page: Page, places: Set<Place>) -> Words {
     if spelled != '-' { without_dashes.push(letter) }
   }
 
-  Words { with_dashes, without_dashes }
+  Words { letters: ByDashes { with_dashes, without_dashes } }
 }
 
 // The positions of an occurrence's first and last letters. They can be compared with another's,
@@ -110,7 +110,7 @@ pub data Extent { first: Size, last: Size, is_whole: Bool }
 
 // `start` is where the query occurs in the reading's spelling.
 pub fn Words.extent(self, query: Query, start: Size) -> Extent {
-  letters = if query.keeps_dashes { @with_dashes } else { @without_dashes }
+  letters = @letters.for_query(query)
   (first, last) = (letters[start], letters[start + query.letters.size - 1])
   Extent {
     first: first.position,
@@ -121,7 +121,7 @@ pub fn Words.extent(self, query: Query, start: Size) -> Extent {
 
 // True if these words have the same letters as an occurrence in another reading, inside a word.
 pub fn Words.has_inside_a_word(self, query: Query, other: Extent) -> Bool {
-  letters = if query.keeps_dashes { @with_dashes } else { @without_dashes }
+  letters = @letters.for_query(query)
   start = letters.partition_point(letter => letter.position < other.first)
   start + query.letters.size <= letters.size
     and @extent(query, start) == Extent { ..other, is_whole: false }

@@ -6,13 +6,13 @@ fn words_in(blocks: List<Block>) -> Text {
   page = page_of(blocks)
   text = text_left(page).join("")
   spelled = spelling(text, keeps_dashes: true) else []
-  words = Words(page, Set.of(page.places()))
-  expect words.with_dashes.size == spelled.size
-  expect words.without_dashes.size == (spelling(text, keeps_dashes: false) else []).size
+  letters = Words(page, Set.of(page.places())).letters
+  expect letters.with_dashes.size == spelled.size
+  expect letters.without_dashes.size == (spelling(text, keeps_dashes: false) else []).size
 
   var output = ""
-  for at, letter in words.with_dashes {
-    expect letter.runs_in == (at > 0 and words.with_dashes[at - 1].runs_out)
+  for at, letter in letters.with_dashes {
+    expect letter.runs_in == (at > 0 and letters.with_dashes[at - 1].runs_out)
     if at > 0 and not letter.runs_in { output.add(" ") }
     output.push_char(spelled[at])
   }
