@@ -1,93 +1,81 @@
-// A scan's second text layer may have other case, misread letters, or a whole word in one box. So
-// it's found by where it lies, and not by what it says.
-import random
-import ./coverage { remainder }
-import ./nearby { Index }
+// A scan's two text layers may take turns in the listing, so that each is in the middle of the
+// other's words. This works out which characters to leave out, to read one layer by itself.
+import ./nearby { Entry, Index, by_position }
 import ./page { Page, Place }
-import ./region { Region }
-import ./shape { Shape, shape_at }
+import ./shape { shape_at }
+import ./spelling { spelling }
 
-// Areas in a turned frame are rounded, which mustn't make just half seem like more.
-const half = 0.4999999999
+// The characters that have something to match. The others, such as spaces and a form's
+// underscores, say nothing about layers.
+pub type Letters { pub readonly places: List<Place>, centers: Index }
 
-// A piece of a character, and the places whose shapes are still to be cut out of it.
-data Piece { region: Region, over: List<Place> }
-
-fn may_overlap(region: Region, shape: Shape) -> Bool {
-  not shape.outline.sides.any(side => region.is_outside(side))
+pub fn Letters.new(page: Page) -> Letters {
+  places =
+    page.places().filter(place => spelling(page.text_at(place), keeps_dashes: true) is not none)
+  entries = places.map(place => Entry { place, bounds: shape_at(page, place).around_center() })
+  Letters { places, centers: Index(by_position(entries)) }
 }
 
-// True if more than half of the character is within the shapes at these places, together.
-fn is_mostly_within(character: Shape, over: [Place], shapes: Map<Place, Shape>) -> Bool {
-  claim if result { not over.is_empty() }
+// The others whose centers are inside this one's box. A watermark isn't a layer of the text that
+// it's over, so neither may be over twice as high as the other.
+fn Letters.within(self, page: Page, place: Place) -> List<Place> {
+  shape = shape_at(page, place)
+  @centers.near(shape.bounds).filter(other => {
+    if other == place { return false }
 
-  if over.is_empty() { return false }
+    inner = shape_at(page, other)
+    max(shape.height(), inner.height()) <= 2 * min(shape.height(), inner.height())
+      and shape.has_center_of(inner)
+  })
+}
 
-  // A watermark may lie across thousands of characters. Cutting them out in a mixed order shares
-  // the rest evenly among the pieces, as in a quicksort.
-  var mixed = copy over, rng = random.new(0)
-  rng.shuffle(edit mixed)
+// Going through the letters in this order, the layer has each that doesn't share a spot or a stack
+// with one that it already has. Returns the others, each with one that took its spot.
+pub fn Letters.displaced(
+  self,
+  page: Page,
+  order: [Place],
+  first_of: Map<Place, Place>,
+) -> Map<Place, Place> {
+  var displaced = Map<Place, Place>(), by_stack = Map<Place, Place>()
+  for place in order {
+    if displaced.has(place) { continue }
 
-  limit = character.outline.area() * half
-  var outside = 0.0, pending: List<Piece> = [Piece { region: character.outline, over: mixed }]
-  while outside < limit {
-    var piece = pending.pop() else return true
-    place = piece.over.pop() else {
-      outside += piece.region.area()
+    stack = first_of.get(place) else place
+    if by_stack.get(stack) is some(taken) {
+      displaced[place] = taken
       continue
     }
 
-    if remainder(piece.region, shapes[place]) is some(parts) {
-      for region in parts {
-        rest = piece.over.filter(other => may_overlap(region, shapes[other]))
-        pending.push(Piece { region, over: rest })
-      }
+    others = @within(page, place)
+    if others.first_where(other => by_stack.get(first_of.get(other) else other) == other)
+        is some(taken) {
+      displaced[place] = taken
     } else {
-      pending.push(piece)
+      by_stack[stack] = place
+      for other in others { _ = displaced.get_or_insert(other, place) }
     }
   }
 
-  false
+  displaced
 }
 
-spec fn is_low_enough(page: Page, over: Place, place: Place) -> Bool {
-  page.has(over)
-    and page.has(place)
-    and shape_at(page, over).height() <= 2 * shape_at(page, place).height()
-}
-
-fn shapes_at(page: Page, places: Set<Place>) -> Map<Place, Shape> {
-  claim every place in places { result.has(place) }
-  claim every place, shape in result { page.has(place) and identical(shape_at(page, place), shape) }
-
-  var shapes = Map<Place, Shape>()
-  for place in places { shapes[place] = shape_at(page, place) }
-  shapes
-}
-
-// The other characters that have more than half of their box within the listed ones' boxes.
-pub fn beneath(page: Page, index: Index, listed: Set<Place>) -> Set<Place> {
-  // Withholding a watermark spares the text that's under half as high.
-  claim every place in result {
-    any over in listed { is_low_enough(page, over, place) }
-  }
-
-  shapes = shapes_at(page, listed)
-  listed_index = Index(index.entries.filter(entry => listed.has(entry.place)))
-  var found = Set<Place>()
-  for entry in index.entries {
-    if listed.has(entry.place) { continue }
-
-    near = listed_index.near(entry.bounds)
-    if near.is_empty() { continue }
-
-    character = shape_at(page, entry.place)
-    over = near.filter(place => shapes[place].height() <= 2 * character.height())
-    if is_mostly_within(character, over, shapes) {
-      prove listed.has(over[0]) and is_low_enough(page, over[0], entry.place)
-      found.add(entry.place)
+// Adds the characters that aren't letters, apart from those that carry on from one that's read.
+// Otherwise an occurrence on two lines would take the other layer's spaces from a whole line.
+pub fn Letters.with_blanks(self, page: Page, take omitted: Set<Place>) -> Set<Place> {
+  letters = Set.of(@places)
+  var last_read: Place? = none
+  for place in page.places() {
+    is_read = if letters.has(place) {
+      not omitted.has(place)
+    } else {
+      last_read is some(last)
+        and (Place { ..last, index: last.index + 1 } == place
+          or shape_at(page, last).leads_into(shape_at(page, place)))
     }
+
+    if is_read { last_read = place } else { omitted.add(place) }
   }
 
-  found
+  omitted
 }

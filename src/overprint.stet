@@ -1,10 +1,10 @@
 // Bold text that's printed a letter at a time reads as "BBoobb", and two layers may read as
 // "BBoObB". This works out which characters to leave out, to read them as a person does.
 import ./copies { Repeats, repeats }
+import ./layers { Letters }
 import ./page { Page, Place }
 import ./reading { Scope }
 import ./spelling { is_gap }
-import ./turns { Letters }
 
 // What to leave out for one more reading of the page.
 pub data Omission { places: Set<Place>, scope: Scope }

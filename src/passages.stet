@@ -1,6 +1,6 @@
 // Finds the characters that a page's passages name.
+import ./beneath { beneath }
 import ./copies { has_its_copies, index_of, is_index_of, with_copies }
-import ./layers { beneath }
 import ./nearby { Index }
 import ./overprint { omissions }
 import ./page { Page, Passage, Place, Span }

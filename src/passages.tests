@@ -1,5 +1,5 @@
 import ./page { Angle, Block, Character, Coordinate, Frame, Points }
-import ./samples { line, page_of, rect, span, text_left }
+import ./samples { line, page_of, rect, span }
 import ./search { search }
 import ./secrets
 
@@ -17,12 +17,6 @@ fn marked_by(text: Str, withhold: List<Passage>) -> Text {
   }
 
   output
-}
-
-// Returns the text that's left once the passage is withheld.
-pub fn left_of(blocks: List<Block>, passage: Text) -> Text {
-  page = page_of(blocks, [:text(passage)])
-  text_left(page, withheld_places(page)).join("")
 }
 
 fn marked(text: Str, passage: Text) -> Text { marked_by(text, [:text(passage)]) }
@@ -83,193 +77,6 @@ test "a passage that names nothing is refused" {
   expect marked_by("Ann", [bad]) fails BadPassage { index: 0, problem: :bad_span }
 }
 
-// Whether withholding the first character of "11" also withholds a character that's printed at x.
-fn takes_along(text: Str, x: Coordinate) -> Bool {
-  page = page_of([line("11"), line(text, Frame { x })], [span(1, 1, 1)])
-  places = withheld_places(page)
-  not places.has(Place { block: 0, index: 1 }) and places.has(Place { block: 1, index: 0 })
-}
-
-test "a second printing of a withheld character in the same spot is withheld too" {
-  expect takes_along("1", each(Coordinate(0), 0.3, -2.9))
-  expect not takes_along("1", each(Coordinate(3), -6, 40))
-}
-
-test "so is another text, if more than half of it is there" {
-  expect takes_along("7", each(Coordinate(0), 2.9999, -2.9999))
-  expect not takes_along("7", each(Coordinate(3), -3, -6, 40))
-}
-
-test "a character that's taken from beneath brings its copies, but nothing else" {
-  blocks = [("1", 0), ("7", 2), ("7", 4), ("7", 6), ("8", 4)].map(((text, x)) => line(text, Frame {
-    x: Points(x),
-  }))
-
-  withheld = withheld_places(page_of(blocks, [span(1, 1, 1)]))
-  expect withheld.map(place => Int(place.block)).sorted() == [0, 1, 2, 3]
-}
-
-// Each letter of `text` is printed where the digit below it says. Returns the text that's left.
-fn left_in_columns(text: Str, columns: Str, passage: Text) -> Text {
-  characters = List.filled_by(text.size, at => {
-    left = Points(6 * Int(columns[at] - '0')) + Points.units(at * 100)
-    Character { text: text[at..=at], box: rect(left, 0, left + 6, 10) }
-  })
-
-  left_of([Block { characters }], passage)
-}
-
-test "a passage is found in text that's printed twice, a letter or a word at a time" {
-  expect left_in_columns("Bob,BBoobb..", "012344556677", "Bob") == ",.."
-  expect left_in_columns("AAnnnnaa", "00112233", "Ann") == "aa"
-  expect left_in_columns("AlAlBoBoCyCy", "010123234545", "Al Bo Cy") == ""
-}
-
-test "a passage is still found if two of its letters share a box" {
-  expect left_in_columns("Jeff.", "01223", "Jeff") == "."
-}
-
-test "a passage is found if it's printed twice, and two of its letters share a box" {
-  expect left_in_columns("Jeff,JJeeffff.", "01223445566667", "Jeff") == ",."
-  expect left_in_columns("Jeff BBoobb.", "012234455667", "Jeff Bob") == "."
-}
-
-test "a bold double letter is found though it's only beside an apostrophe" {
-  expect left_in_columns("OO''ffff ", "001122223", "O'ff") == " "
-}
-
-test "one letter that's printed twice needn't be read as a double letter" {
-  expect left_in_columns("Bob,Boob.", "012345567", "Bob") == ",."
-}
-
-test "copies in a later layer of text aren't read as double letters" {
-  expect left_in_columns(
-    "1a2b3" + "1a2b3" + "bbaa",
-    "01234" + "01234" + "3311",
-    "ab",
-  ) fails BadPassage { index: 0, problem: :not_found }
-}
-
-test "a double letter is found though each character has a block to itself" {
-  printings =
-    line("Jef").characters.flat_map(c => List.filled(if c.text == "f" { 4 } else { 2 }, c))
-  blocks = printings.map(character => Block { characters: [character] })
-  expect withheld_places(page_of(blocks, [:text("Jeff")])).size == 8
-}
-
-// A ligature's letters are listed as characters with one box, or else as one character.
-table Ligature | texts: Str {
-  ff           | "f f"
-  ffi          | "f f i"
-  tt           | "t t"
-  ft           | "f t"
-  single       | "\u{fb00}"
-}
-
-type Lone = a | f | t
-type Times = Int where 1 <= it <= 3
-data Syllable { before: Ligature?, letter: Lone }
-type Syllables = List<Syllable> where 1 <= it.size <= 2
-
-// Each word is printed in its own way, and so is the space after it.
-data PrintedWord {
-  syllables: Syllables,
-  ending: Ligature?,
-  times: Times,
-  space_times: Times,
-  is_shifted: Bool,
-  is_glyph_at_a_time: Bool,
-}
-
-type PrintedLine = List<PrintedWord> where 1 <= it.size <= 4
-
-// The texts in each of the word's columns.
-fn PrintedWord.glyphs(self) -> List<Text> {
-  var glyphs = List<Text>()
-  for syllable in @syllables {
-    if syllable.before is some(ligature) { glyphs.push(ligature.texts) }
-    glyphs.push(syllable.letter.name)
-  }
-
-  if @ending is some(ligature) { glyphs.push(ligature.texts) }
-  glyphs
-}
-
-fn PrintedWord.block(self, x: Coordinate) -> Block {
-  glyphs = @glyphs()
-  var strokes = List<(Int, Int)>()
-  for time in 0..@times {
-    for column in 0..glyphs.size { strokes.push((column, time)) }
-  }
-
-  if @is_glyph_at_a_time { strokes.sort() }
-  for time in 0..@space_times { strokes.push((glyphs.size, time)) }
-
-  var characters = List<Character>()
-  for (column, time) in strokes {
-    left = Points(6 * column) + Points.units(if @is_shifted { 2500 * time } else { 0 })
-    box = rect(left, 0, left + 6, 10)
-    if glyphs.get(column) is some(glyph) {
-      for text in glyph.words() { characters.push(Character { text, box }) }
-    } else {
-      characters.push(Character { text: " ", box })
-    }
-  }
-
-  Block { frame: Frame { x }, characters }
-}
-
-test "words are withheld as a person reads them, however they're printed" (words: PrintedLine) {
-  blocks = List.filled_by(words.size, at => words[at].block(Points(40 * at)))
-  for first in 0..words.size {
-    for end in first + 1..=words.size {
-      passage = words[first..end].flat_map(word => word.glyphs()).join("")
-      page = page_of(blocks, [:text(passage)])
-      withheld = withheld_places(page)
-      for place in page.places() {
-        if first <= place.block < end and page.text_at(place) != " " { expect withheld.has(place) }
-      }
-    }
-  }
-}
-
-// Widths in hundredths of the height. Each letter is followed by a gap of 13.
-table Proportional | width: Int {
-  i                | 11
-  l                | 12
-  t                | 25
-  m                | 80
-}
-
-type Name = List<Proportional> where 1 <= it.size <= 6
-type Height = Int where 4 <= it <= 72
-type Offset = Int where -10 <= it <= 10
-
-test "a bold name is withheld, and no more, however narrow its letters and whatever its size" (
-  name: Name,
-  height: Height,
-  shift: Offset,
-  times: Times,
-  frame: Frame,
-) {
-  hundredth = Points.units(height * 100)
-  var characters = List<Character>(), pen = 0
-  for (text, width) in name.map(letter => (letter.name, letter.width)) + [(".", 11)] {
-    for time in 0..times {
-      left = hundredth * (pen + time * shift)
-      box = rect(left, 0, left + hundredth * width, Points(height))
-      characters.push(Character { text, box })
-    }
-
-    pen += width + 13 + (times - 1) * shift.abs()
-  }
-
-  passage = name.map(letter => letter.name).join("")
-  page = page_of([Block { frame, characters }], [:text(passage)])
-  withheld = withheld_places(page)
-  for place in page.places() { expect withheld.has(place) == (page.text_at(place) != ".") }
-}
-
 type Letter = a | b
 type Word = List<Letter> where 1 <= it.size <= 3
 type Letters = List<Letter> where it.size <= 30
@@ -301,6 +108,34 @@ test "two accents on one letter are found in either order, even as characters of
 
 test "a withheld letter takes its accent along" {
   expect marked("Jose\u{301}, Jos\u{e9}", "Jose") == "#####, ####"
+}
+
+// The rest is about how copies, what's beneath them and a list add to what the passages name.
+
+// Whether withholding the first character of "11" also withholds a character that's printed at x.
+fn takes_along(text: Str, x: Coordinate) -> Bool {
+  page = page_of([line("11"), line(text, Frame { x })], [span(1, 1, 1)])
+  places = withheld_places(page)
+  not places.has(Place { block: 0, index: 1 }) and places.has(Place { block: 1, index: 0 })
+}
+
+test "a second printing of a withheld character in the same spot is withheld too" {
+  expect takes_along("1", each(Coordinate(0), 0.3, -2.9))
+  expect not takes_along("1", each(Coordinate(3), -6, 40))
+}
+
+test "so is another text, if more than half of it is there" {
+  expect takes_along("7", each(Coordinate(0), 2.9999, -2.9999))
+  expect not takes_along("7", each(Coordinate(3), -3, -6, 40))
+}
+
+test "a character that's taken from beneath brings its copies, but nothing else" {
+  blocks = [("1", 0), ("7", 2), ("7", 4), ("7", 6), ("8", 4)].map(((text, x)) => line(text, Frame {
+    x: Points(x),
+  }))
+
+  withheld = withheld_places(page_of(blocks, [span(1, 1, 1)]))
+  expect withheld.map(place => Int(place.block)).sorted() == [0, 1, 2, 3]
 }
 
 // A character on a coarse grid, so that areas and heights often tie.
@@ -386,28 +221,4 @@ test "a list only adds to what the passages withhold, however the text overlaps"
   page = page_of(tiles.map(tile => tile.block(frame)), withhold)
   expect withheld_places(page, search(page, secrets.read(list)).taken)
     .has_all(withheld_places(page))
-}
-
-// A scan's layer may break the line anywhere, and read anything.
-type Width = Int where 1 <= it <= 8
-data Scanned { text: Text, width: Width }
-type Layer = List<Scanned> where it.size <= 8
-
-test "a second layer is withheld where it's mostly under the secret, at any angle" (
-  layer: Layer,
-  frame: Frame,
-) {
-  var characters = List<Character>(), expected = List<Bool>(), left = 0
-  for word in layer {
-    right = left + word.width
-    box = rect(Points(6 * left), -1, Points(6 * right), 9)
-    characters.push(Character { text: "?{word.text}", box })
-    expected.push(2 * 9 * (min(right, 10) - max(left, 3)) > 10 * word.width)
-    left = right
-  }
-
-  blocks: List<Block> = [line("To ANN LEE, paid", frame), Block { frame, characters }]
-  withheld = withheld_places(page_of(blocks, [span(1, 4, 10)]))
-  expect List.filled_by(layer.size, index => withheld.has(Place { block: 1, index })) == expected
-  expect withheld.count(place => place.block == 0) == 7
 }
