@@ -4,6 +4,7 @@ import graph { UnionFind }
 import ./nearby { Entry, Index }
 import ./page { Page, Place }
 import ./region { Region }
+import ./repeats { Repeats }
 import ./shape { Shape, shape_at }
 
 // The area that the shapes share, if that's more than half of each, or their centers are close. A
@@ -122,42 +123,61 @@ pub fn with_copies(page: Page, index: Index, named: Set<Place>) -> Set<Place> {
   withheld
 }
 
-pub data Repeats {
-  // The characters that are copies of earlier ones, each with one that it's a copy of.
-  copy_of: Map<Place, Place>,
-  // A stack is a character with its copies, their copies, and so on. This gives the first of its
-  // stack for each of the others.
-  first_of: Map<Place, Place>,
+// A character with its copies, their copies, and so on. It's known by the one that's listed first.
+pub data Stack { first: Place }
+
+pub type Stacks {
+  // The characters that are copies of earlier ones. Each one's original is such an earlier one.
+  pub readonly later_copies: Repeats,
+  // All but the first of each stack, which is their original.
+  pub readonly all_but_first: Repeats,
 }
 
-pub fn repeats(page: Page) -> Repeats {
-  var copy_of = Map<Place, Place>(), first_of = Map<Place, Place>()
+pub fn Stacks.new(page: Page) -> Stacks {
+  var later_copies = Repeats(), all_but_first = Repeats()
   for _, places in page.places().group_by(place => page.text_at(place)) {
     // Going down the page, each printing is only compared with those that are level with it.
     var shapes = List.filled_by(places.size, at => (at, shape_at(page, places[at])))
     shapes.sort_by_int(((_, shape)) => shape.bounds.top)
 
-    var stacks = UnionFind()
+    var joined = UnionFind()
     for rank, (one, upper) in shapes {
       for (other, lower) in shapes[rank + 1..] {
         if lower.bounds.top > upper.bounds.bottom { break }
         if not upper.is_near(lower) { continue }
 
         (earlier, later) = (places[min(one, other)], places[max(one, other)])
-        if stacks.find(one) == stacks.find(other) and copy_of.has(later) { continue }
+        if joined.find(one) == joined.find(other) and later_copies.has(later) { continue }
 
         if common_spot(upper, lower) is not none {
-          _ = stacks.union(one, other)
-          if not copy_of.has(later) { copy_of[later] = earlier }
+          _ = joined.union(one, other)
+          later_copies.add(later, earlier)
         }
       }
     }
 
     for at, place in places {
-      first = stacks.find(at)
-      if first != at { first_of[place] = places[first] }
+      first = joined.find(at)
+      if first != at { all_but_first.add(place, places[first]) }
     }
   }
 
-  Repeats { copy_of, first_of }
+  Stacks { later_copies, all_but_first }
+}
+
+pub fn Stacks.at(self, place: Place) -> Stack { Stack { first: @all_but_first.original_of(place) } }
+
+// The characters that have an earlier one of their stack in the same block. `places` is the page's.
+pub fn Stacks.repeats_in_block(self, places: [Place]) -> Repeats {
+  var found = Repeats(), latest = Map<Stack, Place>()
+  for place in places {
+    stack = @at(place)
+    if stack.first == place { continue }
+
+    previous = latest.get(stack) else stack.first
+    if previous.block == place.block { found.add(place, previous) }
+    latest[stack] = place
+  }
+
+  found
 }

@@ -96,10 +96,10 @@ test "the copies are those of a model in whole numbers" (digits: Digits) {
 
 test "a stack has just the characters that are withheld along with its first" (digits: Digits) {
   page = page_of(digits.map(digit => digit.block()))
-  first_of = repeats(page).first_of
+  stacks = Stacks(page)
   for place in page.places() {
     stack = with_copies(page, index_of(page), Set.of([place]))
-    expect page.places().first_where(other => stack.has(other)) == (first_of.get(place) else place)
+    expect page.places().first_where(other => stack.has(other)) == stacks.at(place).first
   }
 }
 
@@ -110,7 +110,7 @@ test "the repeats are the characters with an earlier copy" (digits: Digits, rows
     frame: Frame { y: Points(rows[at] / 2 * 39) },
   })
 
-  found = repeats(page_of(blocks))
+  found = Stacks(page_of(blocks))
   for block, digit in digits {
     var has_copy = false
     for earlier in 0..block {
@@ -119,6 +119,6 @@ test "the repeats are the characters with an earlier copy" (digits: Digits, rows
       }
     }
 
-    expect found.copy_of.has(Place { block, index: 0 }) == has_copy
+    expect found.later_copies.has(Place { block, index: 0 }) == has_copy
   }
 }

@@ -3,6 +3,7 @@ import cli
 import io
 import system
 import ./masked
+import ./overprint
 import ./page
 import ./passages
 import ./report { Context }
@@ -78,7 +79,7 @@ spec fn is_listed_from(
         searched == original
           and wanted == list
           and taken == found.taken
-          and every reading in passages.readings_of(original) {
+          and every reading in overprint.readings_of(original) {
             listing.misses_nothing(withheld, reading, list.entries)
           }
       }

@@ -2,9 +2,9 @@
 import ./beneath { beneath }
 import ./copies { has_its_copies, index_of, is_index_of, with_copies }
 import ./nearby { Index }
-import ./overprint { omissions }
+import ./overprint { readings_of }
 import ./page { Page, Passage, Place, Span }
-import ./reading { Query, Reading, are_clusters_of }
+import ./reading { Query, Reading }
 
 // The passage is given by its position in `withhold`, since its text is private.
 pub data BadPassage { index: Size, problem: Problem }
@@ -39,30 +39,6 @@ fn span_places(page: Page, span: Span) -> Set<Place> {
   var found = Set<Place>()
   for index in span.first - 1..span.last { found.add(Place { block, index }) }
   found
-}
-
-fn leave_out(places: [Place], unwanted: Set<Place>) -> List<Place> {
-  claim result == places.filter(place => not unwanted.has(place))
-
-  places.filter(place => not unwanted.has(place))
-}
-
-// Text that's printed twice is also read without its repeats, and a layer at a time. The whole text
-// is always read, since that's what anyone who has the cleaned page can search.
-pub fn readings_of(page: Page) -> List<Reading> {
-  claim result.size == 1 + omissions(page).size
-  claim are_clusters_of(result[0].clusters, page, page.places())
-  claim every at, omitted in omissions(page) {
-    are_clusters_of(result[at + 1].clusters, page, leave_out(page.places(), omitted.places))
-  }
-
-  places = page.places()
-  var readings: List<Reading> = [Reading(page, places)]
-  for omitted in omissions(page) {
-    readings.push(Reading(page, leave_out(places, omitted.places), omitted.scope))
-  }
-
-  readings
 }
 
 spec fn is_in_text(place: Place, text: Str, readings: [Reading]) -> Bool {

@@ -134,9 +134,11 @@ fn Spelled.clusters_among(self, start: Size, end: Size) -> (Size, Size) {
   (first, @starts.partition_point(offset => offset < end))
 }
 
-// What a reading leaves out: at most copies, or else another layer, or that and every letter that's
-// alone in its spot.
-pub type Scope = full_text | layer | overlaps
+// How much of the page a reading has. overprint.stet lists the readings.
+pub type Scope =
+  | full_text     // All of it, or all but copies.
+  | whole_layer   // One of two layers, with the letters that are alone in their spots.
+  | shared_spots  // One of two layers, only where it shares a spot with the other.
 
 pub type Reading {
   pub readonly clusters: List<Cluster>,

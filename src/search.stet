@@ -1,8 +1,8 @@
 // Looks for a list's entries on a page, and decides which occurrences to withhold.
 import unicode
 import ./copies { index_of, with_copies }
+import ./overprint { readings_of }
 import ./page { Page, Place }
-import ./passages { readings_of }
 import ./reading { Cluster, Occurrence, Query, Reading }
 import ./secrets { Item, Secrets }
 import ./spared { Spared }
@@ -125,7 +125,7 @@ fn spared_in(page: Page, readings: [Reading], words: [Words], phrases: [Item]) -
   for Item { line, query } in phrases {
     for at, reading in readings {
       // Such a reading joins bold words that are far apart, which is no reason to spare a name.
-      if reading.scope is :overlaps { continue }
+      if reading.scope is :shared_spots { continue }
 
       occurrences = reading.occurrences(query)
       uncut = uncut_for(reading, readings, words)
