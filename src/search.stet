@@ -1,12 +1,12 @@
 // Looks for a list's entries on a page, and decides which occurrences to withhold.
 import unicode
-import ./copies { index_of, with_copies }
+import ./marks { is_marked, mark, marked_places }
 import ./overprint { readings_of }
 import ./page { Page, Place }
 import ./reading { Cluster, Occurrence, Query, Reading }
 import ./secrets { Item, Secrets }
 import ./spared { Spared }
-import ./words { Extent, Words }
+import ./words { Extent, WordedReading, with_words }
 
 // An entry with this many letters and digits is withheld even inside a word.
 const long_entry = 6
@@ -95,76 +95,20 @@ fn reason_to_keep(
 ) -> Reason? {
   if must_be_whole and not extent.is_whole { return :inside_a_word }
 
-  line = try spared.line_for(extent)
-  if spared.has_letters_of(clusters) { :spared_by(line) } else { none }
-}
-
-fn words_of(page: Page, reading: Reading) -> Words {
-  Words(page, Set.of(reading.clusters.flat_map(cluster => cluster.places)))
-}
-
-// For a layer, these are the words of the readings that have the full text, which come first.
-fn uncut_for(reading: Reading, readings: [Reading], words: [Words]) -> [Words] {
-  if reading.scope is :full_text { return [] }
-
-  words[..readings.count(other => other.scope is :full_text)]
-}
-
-// Leaving a layer out may cut a word short, as it does under a stamp. So a layer's occurrence isn't
-// whole if one of the `uncut` readings has it inside a word.
-fn extent_of(query: Query, one: Occurrence, words: Words, uncut: [Words]) -> Extent {
-  extent = words.extent(query, one.start)
-  is_cut = extent.is_whole and uncut.any(other => other.has_inside_a_word(query, extent))
-  Extent { ..extent, is_whole: extent.is_whole and not is_cut }
-}
-
-// A phrase that's found in one reading spares its entries in all of them.
-fn spared_in(page: Page, readings: [Reading], words: [Words], phrases: [Item]) -> Spared {
-  var spared = Spared()
-  var marks = readings.map(reading => List.filled(reading.clusters.size, false))
-  for Item { line, query } in phrases {
-    for at, reading in readings {
-      // Such a reading joins bold words that are far apart, which is no reason to spare a name.
-      if reading.scope is :shared_spots { continue }
-
-      occurrences = reading.occurrences(query)
-      uncut = uncut_for(reading, readings, words)
-      extents = occurrences.map(one => extent_of(query, one, words[at], uncut))
-      spared.add(line, extents)
-      for index, one in occurrences {
-        if extents[index].is_whole { mark(edit marks[at], one) }
-      }
-    }
-  }
-
-  var parts = Set<Place>()
-  for at, reading in readings { parts.add_all(marked_places(reading, marks[at])) }
-  if not parts.is_empty() { spared.add_parts(with_copies(page, index_of(page), parts)) }
-  spared
-}
-
-spec fn is_marked(marks: [Bool], one: Occurrence) -> Bool {
-  every at, mark in marks { mark or not one.first <= at < one.end }
-}
-
-fn mark(edit marks: [Bool], one: Occurrence) {
-  claim every at, mark in marks { mark == ((old marks)[at] or one.first <= at < one.end) }
-
-  for at in one.first..one.end { marks[at] = true }
+  :spared_by(try spared.line_for(extent, clusters))
 }
 
 // Marks the clusters of the entry's occurrences that are to be withheld, and returns the others.
 fn sift(
   entry: Item,
   occurrences: [Occurrence],
-  reading: Reading,
-  words: Words,
-  uncut: [Words],
+  worded: WordedReading,
   spared: Spared,
   edit marks: [Bool],
 ) -> List<Skipped> {
   claim every one in occurrences {
-    is_marked(marks, one) or any skipped in result { skipped.is_for(reading, one, entry.line) }
+    is_marked(marks, one)
+      or any skipped in result { skipped.is_for(worded.reading, one, entry.line) }
   }
 
   claim every at, mark in marks {
@@ -175,6 +119,7 @@ fn sift(
     }
   }
 
+  reading = worded.reading
   must_be_whole = not is_long(entry.query)
   var left = List<Skipped>()
   for index, one in occurrences {
@@ -182,7 +127,7 @@ fn sift(
       is_marked(marks, done) or any skipped in left { skipped.is_for(reading, done, entry.line) }
     }
 
-    extent = extent_of(entry.query, one, words, uncut)
+    extent = worded.extent(entry.query, one)
     clusters = reading.clusters[one.first..one.end]
     if reason_to_keep(extent, clusters, must_be_whole, spared) is some(reason) {
       kept = Kept { place: reading.clusters[one.first].places[0], line: entry.line, reason }
@@ -196,35 +141,14 @@ fn sift(
   left
 }
 
-fn marked_places(reading: Reading, marks: [Bool]) -> Set<Place> {
-  claim every place: Place {
-    result.has(place)
-      == any at, cluster in reading.clusters { marks.get(at) == true and cluster.places.has(place) }
-  }
-
-  var places = Set<Place>()
-  for at, cluster in reading.clusters {
-    if marks[at] { places.extend(cluster.places) }
-  }
-
-  places
-}
-
-fn Search.read(
-  edit self,
-  reading: Reading,
-  words: Words,
-  uncut: [Words],
-  entries: [Item],
-  spared: Spared,
-) {
-  claim @misses_nothing(reading, entries)
+fn Search.read(edit self, worded: WordedReading, entries: [Item], spared: Spared) {
+  claim @misses_nothing(worded.reading, entries)
   claim @taken.has_all(old @taken) and every skipped in old @skipped { @skipped.has(skipped) }
   claim every place in @taken {
-    (old @taken).has(place) or is_in_entry(place, reading, entries)
+    (old @taken).has(place) or is_in_entry(place, worded.reading, entries)
   }
 
-  // Occurrences may overlap a great deal, so their clusters are marked, and each is taken once.
+  reading = worded.reading
   var marks = List.filled(reading.clusters.size, false)
   for index, entry in entries {
     invariant every done in entries[..index] {
@@ -244,7 +168,7 @@ fn Search.read(
 
     occurrences = reading.occurrences(entry.query)
     if not occurrences.is_empty() { @absent.retain(line => line != entry.line) }
-    @skipped.append(sift(entry, occurrences, reading, words, uncut, spared, edit marks))
+    @skipped.append(sift(entry, occurrences, worded, spared, edit marks))
   }
 
   @taken.add_all(marked_places(reading, marks))
@@ -259,16 +183,16 @@ pub fn search(page: Page, secrets: Secrets) -> Search {
   }
 
   readings = readings_of(page)
-  words = readings.map(reading => words_of(page, reading))
-  spared = spared_in(page, readings, words, secrets.phrases)
+  worded_readings = with_words(page, readings)
+  spared = Spared(page, worded_readings, secrets.phrases)
   var found = Search { absent: secrets.entries.map(entry => entry.line) }
-  for at, reading in readings {
+  for at, worded in worded_readings {
     invariant every done in readings[..at] { found.misses_nothing(done, secrets.entries) }
     invariant every place in found.taken {
       any done in readings { is_in_entry(place, done, secrets.entries) }
     }
 
-    found.read(reading, words[at], uncut_for(reading, readings, words), secrets.entries, spared)
+    found.read(worded, secrets.entries, spared)
   }
 
   found

@@ -6,8 +6,8 @@ fn Ends.extent(self) -> Extent {
 }
 
 test "the first phrase with a whole occurrence around it is named" (phrases: List<List<Ends>>) {
-  var spared = Spared()
-  for line, phrase in phrases { spared.add(line, phrase.map(ends => ends.extent())) }
+  var extents = PhraseExtents {}
+  for line, phrase in phrases { extents.add(line, phrase.map(ends => ends.extent())) }
 
   for first in 0..=9 {
     for last in first..=9 {
@@ -15,7 +15,7 @@ test "the first phrase with a whole occurrence around it is named" (phrases: Lis
         ends.is_whole and ends.extent().first <= first and last <= ends.extent().last
       }))
 
-      expect spared.line_for(Extent { first, last, is_whole: true }) == expected
+      expect extents.first_around(Extent { first, last, is_whole: true }) == expected
     }
   }
 }

@@ -1,7 +1,7 @@
 // Works out where a word runs on, from what the characters are and how close together they lie.
 import unicode
 import ./page { Page, Place }
-import ./reading { ByDashes, Query }
+import ./reading { ByDashes, Occurrence, Query, Reading }
 import ./shape { shape_at }
 import ./spelling { is_accent, spelling }
 
@@ -87,10 +87,10 @@ fn runs_into(links: [Link], at: Int) -> Bool {
 data Letter { position: Size, runs_in: Bool, runs_out: Bool }
 
 // These line up with the letters that a reading of the same characters searches.
-pub type Words { letters: ByDashes<List<Letter>> }
+type Words { letters: ByDashes<List<Letter>> }
 
 // Reads the characters at these places, in the page's order.
-pub fn Words.new(page: Page, places: Set<Place>) -> Words {
+fn Words.new(page: Page, places: Set<Place>) -> Words {
   signs = signs_of(page)
   links = links_of(page, signs, places)
   var with_dashes = List<Letter>(), without_dashes = List<Letter>()
@@ -109,7 +109,7 @@ pub fn Words.new(page: Page, places: Set<Place>) -> Words {
 pub data Extent { first: Size, last: Size, is_whole: Bool }
 
 // `start` is where the query occurs in the reading's spelling.
-pub fn Words.extent(self, query: Query, start: Size) -> Extent {
+fn Words.extent(self, query: Query, start: Size) -> Extent {
   letters = @letters.for_query(query)
   (first, last) = (letters[start], letters[start + query.letters.size - 1])
   Extent {
@@ -120,9 +120,44 @@ pub fn Words.extent(self, query: Query, start: Size) -> Extent {
 }
 
 // True if these words have the same letters as an occurrence in another reading, inside a word.
-pub fn Words.has_inside_a_word(self, query: Query, other: Extent) -> Bool {
+fn Words.has_inside_a_word(self, query: Query, other: Extent) -> Bool {
   letters = @letters.for_query(query)
   start = letters.partition_point(letter => letter.position < other.first)
   start + query.letters.size <= letters.size
     and @extent(query, start) == Extent { ..other, is_whole: false }
+}
+
+// A reading, with what it takes to tell whether an occurrence in it is whole.
+pub type WordedReading {
+  pub readonly reading: read Reading,
+  words: Frozen<Words>,
+  // Leaving a layer out may cut a word short, as it does under a stamp. So a layer also has the
+  // words of the readings that have the full text.
+  uncut: List<Frozen<Words>>,
+}
+
+pub fn with_words(page: Page, readings: [Reading]) -> List<WordedReading> {
+  from readings
+  claim result.size == readings.size
+  claim every at, worded in result { worded.reading == readings[at] }
+
+  var words = List<Frozen<Words>>(), of_full_text = List<Frozen<Words>>()
+  for reading in readings {
+    own = Frozen.of(Words(page, Set.of(reading.clusters.flat_map(cluster => cluster.places))))
+    if reading.scope is :full_text { of_full_text.push(own) }
+    words.push(own)
+  }
+
+  List.filled_by(readings.size, at => WordedReading {
+    reading: readings[at],
+    words: words[at],
+    uncut: if readings[at].scope is :full_text { [] } else { of_full_text },
+  })
+}
+
+// An occurrence isn't whole if it's inside a word, either in its own reading or in an uncut one.
+pub fn WordedReading.extent(self, query: Query, one: Occurrence) -> Extent {
+  extent = @words.extent(query, one.start)
+  is_cut = extent.is_whole and @uncut.any(other => other.has_inside_a_word(query, extent))
+  Extent { ..extent, is_whole: extent.is_whole and not is_cut }
 }
