@@ -199,7 +199,7 @@ fn summary(blocks: [List<Finding>], proposals: [Proposal]) -> Text {
     """
 }
 
-pub fn kept_line(kept: Kept) -> Text {
+fn kept_line(kept: Kept) -> Text {
   why = match kept.reason {
     :inside_a_word => "inside a word"
     :spared_by(line) => "spared by line {line}"
@@ -240,9 +240,7 @@ fn kept_count(listing: Listing?) -> Text {
 
 fn list_sections(blocks: [List<Finding>], listing: Listing?, context: Context?) -> Text {
   claim if listing is some(listed) {
-    every kept in listed.kept {
-      result.contains(kept_line(kept)) and result.contains(kept_entry(kept, blocks, context))
-    }
+    every kept in listed.kept { result.contains(kept_entry(kept, blocks, context)) }
   }
 
   listed = listing else return ""
@@ -264,9 +262,7 @@ pub fn write(
   }
 
   claim if listing is some(listed) {
-    every kept in listed.kept {
-      result.contains(kept_line(kept)) and result.contains(kept_entry(kept, blocks, context))
-    }
+    every kept in listed.kept { result.contains(kept_entry(kept, blocks, context)) }
   }
 
   var exposed = List<Text>(), underneath = List<Text>(), obscured = List<Text>()

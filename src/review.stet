@@ -2,7 +2,7 @@
 import ./masked { Masked, MaskedBlock }
 import ./page { Page }
 import ./proposals { Proposal, Run, do_touch, is_touched, is_within, propose }
-import ./report { Context, flagged, kept_entry, kept_line, rectangle_line }
+import ./report { Context, flagged, kept_entry, rectangle_line }
 import ./search { Listing }
 import ./survey { Finding, describes, is_blacked_out, is_innocent, is_unobscured, survey }
 
@@ -61,8 +61,7 @@ pub fn review(page: Masked, listing: Listing? = none, context: Context? = none) 
   // The report points out all that a list kept, with a quote if there's a context.
   claim if listing is some(listed) {
     every kept in listed.kept {
-      result.report.contains(kept_line(kept))
-        and result.report.contains(kept_entry(kept, survey(page), context))
+      result.report.contains(kept_entry(kept, survey(page), context))
     }
   }
 
