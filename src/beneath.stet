@@ -5,7 +5,7 @@ import ./coverage { remainder }
 import ./nearby { Index }
 import ./page { Page, Place }
 import ./region { Region }
-import ./shape { Shape, shape_at }
+import ./shape { Shape, shape_at, shape_if_any }
 
 // Areas in a turned frame are rounded, which mustn't make just half seem like more.
 const half = 0.4999999999
@@ -51,14 +51,14 @@ fn is_mostly_within(character: Shape, over: [Place], shapes: Map<Place, Shape>) 
 }
 
 spec fn is_low_enough(page: Page, over: Place, place: Place) -> Bool {
-  page.has(over)
-    and page.has(place)
-    and shape_at(page, over).height() <= 2 * shape_at(page, place).height()
+  shape_if_any(page, over) is some(upper)
+    and shape_if_any(page, place) is some(lower)
+    and upper.height() <= 2 * lower.height()
 }
 
 fn shapes_at(page: Page, places: Set<Place>) -> Map<Place, Shape> {
   claim every place in places { result.has(place) }
-  claim every place, shape in result { page.has(place) and identical(shape_at(page, place), shape) }
+  claim every place, shape in result { identical(shape_if_any(page, place), shape) }
 
   var shapes = Map<Place, Shape>()
   for place in places { shapes[place] = shape_at(page, place) }

@@ -5,7 +5,7 @@ import ./nearby { Entry, Index }
 import ./page { Page, Place }
 import ./region { Region }
 import ./repeats { Repeats }
-import ./shape { Shape, shape_at }
+import ./shape { Shape, shape_at, shape_if_any }
 
 // The area that the shapes share, if that's more than half of each, or their centers are close. A
 // narrow letter is shifted as far as a wide one, which may be most of its width.
@@ -23,7 +23,9 @@ pub spec fn is_copy(page: Page, original: Place, other: Place) -> Bool {
   page.has(original)
     and page.has(other)
     and page.text_at(original) == page.text_at(other)
-    and common_spot(shape_at(page, original), shape_at(page, other)) is not none
+    and shape_if_any(page, original) is some(a)
+    and shape_if_any(page, other) is some(b)
+    and common_spot(a, b) is not none
 }
 
 pub spec fn has_its_copies(page: Page, places: Set<Place>) -> Bool {
@@ -38,8 +40,8 @@ pub spec fn is_index_of(index: Index, page: Page) -> Bool {
   opaque
 
   every place: Place {
-    if page.has(place) {
-      index.entries.has(Entry { place, bounds: shape_at(page, place).bounds })
+    if shape_if_any(page, place) is some(shape) {
+      index.entries.has(Entry { place, bounds: shape.bounds })
     }
   }
 }

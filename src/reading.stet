@@ -264,7 +264,12 @@ pub fn Reading.matches(self, query: Query) -> Set<Place> {
 
   // Occurrences may overlap a great deal, so each cluster's places are only added once.
   var chosen = Set<Int>()
-  for one in @occurrences(query) {
+  occurrences = @occurrences(query)
+  for index, one in occurrences {
+    invariant every at: Int {
+      chosen.has(at) == any done in occurrences[..index] { done.first <= at < done.end }
+    }
+
     for at in one.first..one.end { chosen.add(at) }
   }
 

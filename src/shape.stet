@@ -131,8 +131,14 @@ pub fn Shape.new(frame: Frame, box: Rect) -> Shape {
 
 // The shape of the character at this place, which has to be on the page.
 pub fn shape_at(page: Page, place: Place) -> Shape {
-  block = page.blocks[place.block]
-  Shape(block.frame, block.characters[place.index].box)
+  shape_if_any(page, place) else panic("the place is on the page")
+}
+
+// Claims use this one, since they're about every place.
+pub fn shape_if_any(page: Page, place: Place) -> Shape? {
+  content = try page.blocks.get(place.block)
+  character = try content.characters.get(place.index)
+  Shape(content.frame, character.box)
 }
 
 // The box's own height in units, however it's turned.
