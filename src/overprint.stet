@@ -22,7 +22,12 @@ pub fn readings_of(page: Page) -> List<Reading> {
 
   places = page.places()
   var readings: List<Reading> = [Reading(page, places)]
-  for omitted in omissions(page) {
+  others = omissions(page)
+  for at, omitted in others {
+    invariant readings.size == at + 1 and every done, earlier in others[..at] {
+      are_clusters_of(readings[done + 1].clusters, page, leave_out(places, earlier.places))
+    }
+
     readings.push(Reading(page, leave_out(places, omitted.places), omitted.scope))
   }
 
