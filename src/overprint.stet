@@ -45,6 +45,8 @@ fn omissions(page: Page) -> List<Omission> {
 
 // The readings for text that's printed more than once, as it is for a bold look.
 fn copy_omissions(page: Page, stacks: Stacks) -> List<Omission> {
+  if stacks.all_but_first.is_empty() { return [] }
+
   order = page.places()
   guesses = [
     // Without each copy of an earlier character. This keeps two narrow letters apart, even if a
@@ -94,7 +96,7 @@ fn layer_omissions(page: Page, stacks: Stacks, known: [Omission]) -> List<Omissi
   var seen = known.map(omission => stacks_read(stacks, letters, omission.places))
   seen.push(stacks_read(stacks, letters, Set()))
   var found = List<Omission>()
-  for Omission { places, scope } in guesses {
+  for Omission { places, scope } in take guesses {
     read = stacks_read(stacks, letters, places)
     if not seen.has(read) {
       seen.push(read)
