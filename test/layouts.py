@@ -4,10 +4,7 @@ its size: a run takes only a few times as long as one that withholds nothing fro
 
 This compares processor time, so a slow or busy machine makes no difference.
 """
-import json
-import os
-import resource
-import subprocess
+from harness import line, run, write_page
 
 ROWS = 500
 TEXT = "Paid to 98765432 on the first of March. " * 5
@@ -15,12 +12,11 @@ MAX_RATIO = 6
 
 
 def lines(row):
-    characters = [{"text": c, "box": [6 * i, 0, 6 * i + 6, 10]} for i, c in enumerate(TEXT)]
-    return [{"frame": {"y": 14 * row}, "characters": characters}]
+    return [line(TEXT, {"y": 14 * row})]
 
 
 def turned_lines(row):
-    return [{**lines(row)[0], "frame": {"x": -14 * row, "angle": 90}}]
+    return [line(TEXT, {"x": -14 * row, "angle": 90})]
 
 
 def columns(row):
@@ -29,10 +25,7 @@ def columns(row):
 
 
 def lone_characters(row):
-    return [
-        {"frame": {"x": 6 * i, "y": 14 * row}, "characters": [{"text": c, "box": [0, 0, 6, 10]}]}
-        for i, c in enumerate(TEXT)
-    ]
+    return [line(c, {"x": 6 * i, "y": 14 * row}) for i, c in enumerate(TEXT)]
 
 
 def numbers(_blocks):
@@ -50,16 +43,12 @@ def first_half(blocks):
 
 def seconds_for(blocks, passages, withheld):
     """The best of two runs."""
-    with open("page.json", "w") as file:
-        file.write(json.dumps({"blocks": blocks, "blackouts": [], "withhold": passages}))
-    command = [os.environ["PROGRAM"], "page.json", "--cleaned", "clean.json"]
-    used = [sum(resource.getrusage(resource.RUSAGE_CHILDREN)[:2])]
-    for _ in range(2):
-        run = subprocess.run(command, capture_output=True, text=True, timeout=20)
-        assert f"Withheld characters: {withheld} (" in run.stdout, run.stderr
-        assert "(0 flagged)" in run.stdout
-        used.append(sum(resource.getrusage(resource.RUSAGE_CHILDREN)[:2]))
-    return min(after - before for before, after in zip(used, used[1:]))
+    write_page(blocks, withhold=passages)
+    outcomes = [run(timeout=20) for _ in range(2)]
+    for outcome in outcomes:
+        assert f"Withheld characters: {withheld} (" in outcome.report, outcome.errors
+        assert "(0 flagged)" in outcome.report
+    return min(outcome.seconds for outcome in outcomes)
 
 
 too_slow = []

@@ -1,46 +1,33 @@
 #!/usr/bin/env python3
 """Runs pages of 100,000 characters against lists of 200 lines."""
-import json
-import os
 import re
-import resource
-import subprocess
 
-# The ticket allows a few seconds. This is processor time, with room for a slower machine.
+from harness import cleaned_lines, line, run, skewed, write_page
+
+# Each run should take a few seconds at most. This leaves room for a slower machine.
 MAX_SECONDS = 10
 
 
 def row(text, at, shifts=(0,)):
-    characters = [
-        {"text": c, "box": [6 * i + shift, 0, 6 * i + 6 + shift, 10]}
-        for i, c in enumerate(text)
-        for shift in shifts
-    ]
-    return {"frame": {"y": 14 * at, "angle": 0.3}, "characters": characters}
+    return line(text, skewed(at), shifts)
 
 
 def check(name, blocks, lines, left, kept, absent, options=()):
     """`left` is the text that remains in each block. Returns the report."""
     assert len(lines) == 200 and sum(len(block["characters"]) for block in blocks) == 100_000
-    with open("page.json", "w") as file:
-        file.write(json.dumps({"blocks": blocks, "blackouts": [], "withhold": []}))
+    write_page(blocks)
     with open("list.txt", "w") as file:
         file.write("\n".join(lines))
 
-    command = [os.environ["PROGRAM"], "page.json", "--cleaned", "clean.json", "--list", "list.txt"]
-    before = sum(resource.getrusage(resource.RUSAGE_CHILDREN)[:2])
-    run = subprocess.run([*command, *options], capture_output=True, text=True, timeout=60)
-    seconds = sum(resource.getrusage(resource.RUSAGE_CHILDREN)[:2]) - before
-    print(f"{name}: {seconds:.1f} s", flush=True)
+    outcome = run("--list", "list.txt", *options)
+    print(f"{name}: {outcome.seconds:.1f} s", flush=True)
 
-    assert run.returncode == 1, run.stderr
-    assert run.stdout.split("\n")[4] == f"Listed but kept: {kept}", run.stdout[:300]
-    assert run.stdout.count("\n  line ") == absent
-    with open("clean.json") as file:
-        cleaned = json.load(file)["blocks"]
-    assert {"".join(c["text"] for c in block["characters"]) for block in cleaned} == {left}
-    assert seconds < MAX_SECONDS
-    return run.stdout
+    assert outcome.exit_code == 1, outcome.errors
+    assert outcome.report.split("\n")[4] == f"Listed but kept: {kept}", outcome.report[:300]
+    assert outcome.report.count("\n  line ") == absent
+    assert set(cleaned_lines()) == {left}
+    assert outcome.seconds < MAX_SECONDS
+    return outcome.report
 
 
 TEXT = "Bob paid 98765432 to Bobby, Bob Street. " * 5

@@ -7,10 +7,10 @@ import collections
 import itertools
 import json
 import math
-import os
 import random
 import re
-import subprocess
+
+from harness import cleaned_page, run, write_page
 
 TEXT = "ABCDEFwxyz"
 EMPTIED = {"frame": {"x": 0, "y": 0, "angle": 0}, "characters": []}
@@ -102,9 +102,9 @@ def careful_page():
     return characters, blackouts + [(*placed(16, spread=90), rng.choice([0, 0.5])) for _ in range(2)]
 
 
-def run(characters, blackouts):
+def page_of(characters, blackouts):
     """The first six characters are named, and each character has a block to itself."""
-    page = {
+    return {
         "blocks": [
             {"frame": frame, "characters": [{"text": text, "box": box}]}
             for text, (frame, box) in zip(TEXT, characters)
@@ -114,12 +114,6 @@ def run(characters, blackouts):
         ],
         "withhold": [{"text": TEXT[:6]}],
     }
-    with open("page.json", "w") as file:
-        json.dump(page, file)
-    command = [os.environ["PROGRAM"], "page.json", "--cleaned", "clean.json"]
-    outcome = subprocess.run(command, capture_output=True, text=True)
-    with open("clean.json") as file:
-        return outcome.returncode, outcome.stdout, page, json.load(file)
 
 
 def withheld_of(characters, shapes):
@@ -193,15 +187,18 @@ def check_proposals(report, characters, shapes, withheld):
 
 
 def check(characters, blackouts):
-    exit_code, report, original, cleaned = run(characters, blackouts)
+    original = page_of(characters, blackouts)
+    write_page(**original)
+    outcome = run()
+    report = outcome.report
     shapes = [edges(*character) for character in characters]
     withheld = withheld_of(characters, shapes)
     exposed, obscured = check_characters(report, shapes, withheld, blackouts)
     flagged = check_proposals(report, characters, shapes, withheld)
     kept = [EMPTIED if at in withheld else block for at, block in enumerate(original["blocks"])]
-    assert cleaned == {"blocks": kept, "blackouts": original["blackouts"], "withhold": []}
+    assert cleaned_page() == {"blocks": kept, "blackouts": original["blackouts"], "withhold": []}
     seen["exposes, obscures", exposed > 0, obscured > 0] += 1
-    assert exit_code == (1 if exposed or obscured else 0)
+    assert outcome.exit_code == (1 if exposed or obscured else 0)
     assert report.splitlines()[:4] == [
         "FAIL" if exposed or obscured else "PASS",
         f"Withheld characters: {len(withheld)} ({len(withheld) - exposed} covered, {exposed} exposed)",

@@ -1,14 +1,13 @@
 #!/usr/bin/env python3
 """The page and the report never go to one place, whatever it is and however it's named."""
-import contextlib
-import json
 import os
 import pty
 import socket
 import subprocess
 
-with open("page.json", "w") as file:
-    json.dump({"blocks": [], "blackouts": [], "withhold": []}, file)
+from harness import PROGRAM, write_page
+
+write_page([])
 os.symlink("/dev/stdout", "to-stdout")
 os.symlink("/dev/null", "to-null")
 
@@ -47,7 +46,7 @@ def run(cleaned, output):
             os.close(os.open(os.ttyname(output), os.O_RDWR))
 
     return subprocess.run(
-        [os.environ["PROGRAM"], "page.json", "--cleaned", cleaned],
+        [PROGRAM, "page.json", "--cleaned", cleaned],
         stdout=output,
         stderr=subprocess.PIPE,
         pass_fds=[output],
