@@ -48,9 +48,7 @@
   block or on the page.
 - Where copies or a layer are left out, a letter that's printed at least twice as often as those
   beside it is also read as a double letter, since the "ff" in a bold "Jeff" may be a ligature with
-  one box. That misses a plain "Jeff" that runs straight into a bold word, if the passage has both.
-- Since any reading may match, "1000" takes a bold "100", which is listed as "110000". And "Jeff"
-  takes the next letter of "Jeff from", if its "ff" shares one box.
+  one box.
 - Each reading has its own words, and a short entry that's whole in any of them is withheld. But a
   layer doesn't make an entry or a phrase whole if the same letters are inside a word when at most
   copies are left out. So a stamp over the end of "annual" doesn't leave an "Ann".
